@@ -1,0 +1,25 @@
+# Notes
+
+## Open questions
+- **May an applicant learn how a workshop saw them?** The spec wants to know why a choice fell
+  through, without exposing other people's rankings. We tell applicants only about themselves: that
+  a workshop didn't list them, preferred those it took, or tied them with someone who won the draw.
+  Someone who knows who went there can work out that much of its ranking. If that's too much, the
+  service can word those three reasons alike.
+- **Should a ranking that names an unknown ID stop the round?** We refuse it, since a mistyped ID
+  would otherwise cost someone a place unnoticed. So when someone withdraws, the service has to take
+  them out of the rankings too.
+
+## Rules that must always hold
+1. No applicant would rather be at a workshop that would gladly take them, into an empty seat or
+   over someone it got.
+2. Nobody is placed unless both sides listed each other, and nobody is placed twice or forgotten.
+3. No workshop gets more apprentices than it asked for, and every seat left over is reported.
+4. Signing up earlier gives no advantage.
+5. The same rankings and the same seed give the same result, in later versions too.
+6. Every higher choice that fell through gets a true reason.
+7. An explanation names no other applicant, and gives nobody's rank.
+
+## Other rules
+- "Would rather" and "over someone" are strict: a tie is not a preference.
+- If a round has several mistakes, only one is reported.

@@ -1,0 +1,1 @@
+// Places apprentices with workshops, from both sides' rankings.
