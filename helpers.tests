@@ -1,0 +1,21 @@
+// Short ways to write made-up applicants and workshops.
+
+import ./rankings { Applicant, Choice, Workshop }
+
+// The best tier comes first, and the IDs in one tier are tied.
+pub fn ranking_of(tiers: [List<Int>]) -> List<Choice> {
+  var ranking = List<Choice>()
+  for rank, tier in tiers {
+    for id in tier { ranking.push(Choice { id, rank }) }
+  }
+
+  ranking
+}
+
+pub fn applicant_with(id: Int, tiers: [List<Int>]) -> Applicant {
+  Applicant { id, ranking: ranking_of(tiers) }
+}
+
+pub fn workshop_with(id: Int, openings: Int, tiers: [List<Int>]) -> Workshop {
+  Workshop { id, openings, ranking: ranking_of(tiers) }
+}

@@ -1,0 +1,94 @@
+// What both sides hand in, and the mistakes that stop a round.
+
+// One line of a ranking. A lower rank is better, and equal ranks are a tie.
+pub data Choice { id: Int, rank: Int }
+
+// An applicant, and the workshops that they would go to.
+pub data Applicant { id: Int, ranking: List<Choice> }
+
+// A workshop, and the applicants that it would take.
+pub data Workshop { id: Int, openings: Int, ranking: List<Choice> }
+
+// A line of `owner`'s ranking, which names `listed`.
+pub data Listing { owner: Int, listed: Int }
+
+// A mistake in the input. Guessing what was meant could cost someone a place.
+pub type Problem =
+  | duplicate_applicant(Int)
+  | duplicate_workshop(Int)
+  | negative_openings(Int)
+  | unknown_workshop(Listing)
+  | unknown_applicant(Listing)
+  | workshop_listed_twice(Listing)
+  | applicant_listed_twice(Listing)
+
+// The ranking names only IDs that are known, and none of them twice.
+pub spec fn is_sound(ranking: [Choice], known: [Int]) -> Bool {
+  ranking.all_distinct(choice => choice.id) and every choice in ranking { known.has(choice.id) }
+}
+
+pub spec fn is_valid(applicants: [Applicant], workshops: [Workshop]) -> Bool {
+  applicant_ids = applicants.map(applicant => applicant.id)
+  workshop_ids = workshops.map(workshop => workshop.id)
+  applicants.all_distinct(applicant => applicant.id)
+    and workshops.all_distinct(workshop => workshop.id)
+    and (every applicant in applicants { is_sound(applicant.ranking, workshop_ids) })
+    and (every workshop in workshops { is_sound(workshop.ranking, applicant_ids) })
+    and (every workshop in workshops { workshop.openings >= 0 })
+}
+
+// Fails with the first mistake that it finds.
+pub fn check(applicants: [Applicant], workshops: [Workshop]) fails Problem {
+  claim succeeds == is_valid(applicants, workshops)
+
+  applicant_ids = applicants.map(applicant => applicant.id)
+  workshop_ids = workshops.map(workshop => workshop.id)
+  if first_repeat(applicant_ids) is some(id) { fail :duplicate_applicant(id) }
+  if first_repeat(workshop_ids) is some(id) { fail :duplicate_workshop(id) }
+
+  known_workshops = Set.of(workshop_ids)
+  for applicant in applicants {
+    if first_flaw(applicant.ranking, known_workshops) is some(flaw) {
+      fail match flaw {
+        :unknown(listed) => :unknown_workshop(Listing { owner: applicant.id, listed })
+        :twice(listed) => :workshop_listed_twice(Listing { owner: applicant.id, listed })
+      }
+    }
+  }
+
+  known_applicants = Set.of(applicant_ids)
+  for workshop in workshops {
+    if workshop.openings < 0 { fail :negative_openings(workshop.id) }
+    if first_flaw(workshop.ranking, known_applicants) is some(flaw) {
+      fail match flaw {
+        :unknown(listed) => :unknown_applicant(Listing { owner: workshop.id, listed })
+        :twice(listed) => :applicant_listed_twice(Listing { owner: workshop.id, listed })
+      }
+    }
+  }
+}
+
+type Flaw = unknown(Int) | twice(Int)
+
+fn first_flaw(ranking: [Choice], known: Set<Int>) -> Flaw? {
+  if ranking.first_where(choice => not known.has(choice.id)) is some(choice) {
+    return :unknown(choice.id)
+  }
+
+  :twice(try first_repeat(ranking.map(choice => choice.id)))
+}
+
+fn first_repeat(ids: [Int]) -> Int? {
+  claim (result is none) == ids.all_distinct(id => id)
+
+  var seen = Set<Int>()
+  for at, id in ids {
+    invariant every other: Int { seen.has(other) == ids[..at].has(other) }
+    invariant ids[..at].all_distinct(other => other)
+
+    if seen.has(id) { return id }
+    seen.add(id)
+  }
+
+  none
+}

@@ -1,0 +1,42 @@
+import ./helpers { applicant_with, workshop_with }
+
+test "an empty round, empty rankings and no openings are all valid" {
+  check([], [])
+  check([applicant_with(1, [])], [workshop_with(10, 0, [])])
+}
+
+test "an applicant and a workshop may have the same ID" {
+  check([applicant_with(1, [[1]])], [workshop_with(1, 1, [[1]])])
+}
+
+test "an ID can't sign up twice" {
+  ann = applicant_with(1, [])
+  bakery = workshop_with(10, 1, [])
+  expect check([ann, applicant_with(2, []), ann], []) fails :duplicate_applicant(1)
+  expect check([], [bakery, bakery]) fails :duplicate_workshop(10)
+}
+
+test "openings can't be negative" {
+  expect check([], [workshop_with(10, -1, [])]) fails :negative_openings(10)
+}
+
+test "a ranking can't name someone who isn't in the round" {
+  expect check(
+    [applicant_with(1, [[10], [11]])],
+    [workshop_with(10, 1, [])],
+  ) fails :unknown_workshop(Listing { owner: 1, listed: 11 })
+  expect check([applicant_with(1, [])], [workshop_with(10, 1, [[1, 2]])]) fails :unknown_applicant(
+    Listing { owner: 10, listed: 2 }
+  )
+}
+
+test "a ranking can't name someone twice" {
+  expect check(
+    [applicant_with(1, [[10], [10]])],
+    [workshop_with(10, 1, [])],
+  ) fails :workshop_listed_twice(Listing { owner: 1, listed: 10 })
+  expect check(
+    [applicant_with(1, [])],
+    [workshop_with(10, 1, [[1, 1]])],
+  ) fails :applicant_listed_twice(Listing { owner: 10, listed: 1 })
+}
