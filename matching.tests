@@ -1,0 +1,39 @@
+fn to(workshop: Size, rank: Int, ticket: u64 = 0) -> Proposal {
+  Proposal { workshop, standing: Standing { rank, ticket } }
+}
+
+test "a workshop keeps its best proposals, up to its openings" {
+  matching = deferred_acceptance([[to(0, rank: 3)], [to(0, rank: 1)], [to(0, rank: 2)]], [2])
+  expect matching.workshop_of == [none, 0, 0]
+}
+
+test "a workshop with no openings turns everyone down" {
+  matching = deferred_acceptance([[to(0, rank: 1), to(1, rank: 1)]], [0, 1])
+  expect matching.workshop_of == [1]
+  expect matching.refusals == [1]
+}
+
+test "someone who is displaced can displace another in turn" {
+  first = [to(0, rank: 2), to(1, rank: 1)]
+  second = [to(1, rank: 2), to(2, rank: 1)]
+  third = [to(0, rank: 1)]
+  expect deferred_acceptance([first, second, third], [1, 1, 1]).workshop_of == [1, 2, 0]
+}
+
+test "the ticket settles equal ranks, whoever proposes first" {
+  lucky = [to(0, rank: 1, ticket: 5)]
+  unlucky = [to(0, rank: 1, ticket: 6)]
+  expect deferred_acceptance([lucky, unlucky], [1]).workshop_of == [0, none]
+  expect deferred_acceptance([unlucky, lucky], [1]).workshop_of == [none, 0]
+}
+
+test "a better rank beats a better ticket" {
+  matching = deferred_acceptance([[to(0, rank: 2, ticket: 0)], [to(0, rank: 1, ticket: 9)]], [1])
+  expect matching.workshop_of == [none, 0]
+}
+
+test "where the two sides disagree, the applicants get their way" {
+  first = [to(0, rank: 2), to(1, rank: 1)]
+  second = [to(1, rank: 2), to(0, rank: 1)]
+  expect deferred_acceptance([first, second], [1, 1]).workshop_of == [0, 1]
+}
