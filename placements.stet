@@ -1,1 +1,17 @@
 // Places apprentices with workshops, from both sides' rankings.
+
+import ./outcome { Outcome }
+import ./rankings { Applicant, Problem, Workshop }
+import ./round
+
+// Runs deferred acceptance with applicants proposing. `seed` decides the draw that breaks ties, so
+// the same rankings and seed always give the same outcome, in whatever order they're listed.
+export fn place(applicants: [Applicant], workshops: [Workshop], seed: u64) -> Outcome
+    fails Problem {
+  rankings.check(applicants, workshops)
+  round.decide(
+    applicants.sorted_by(applicant => applicant.id),
+    workshops.sorted_by(workshop => workshop.id),
+    seed,
+  )
+}
