@@ -9,18 +9,29 @@ pub data Applicant { id: Int, ranking: List<Choice> }
 // A workshop, and the applicants that it would take.
 pub data Workshop { id: Int, openings: Int, ranking: List<Choice> }
 
-// A line of `owner`'s ranking, which names `listed`.
-pub data Listing { owner: Int, listed: Int }
-
 // A mistake in the input. Guessing what was meant could cost someone a place.
 pub type Problem =
-  | duplicate_applicant(Int)
-  | duplicate_workshop(Int)
-  | negative_openings(Int)
-  | unknown_workshop(Listing)
-  | unknown_applicant(Listing)
-  | workshop_listed_twice(Listing)
-  | applicant_listed_twice(Listing)
+  | duplicate_applicant(applicant: Int)
+  | duplicate_workshop(workshop: Int)
+  | negative_openings(workshop: Int)
+  | unknown_workshop(applicant: Int, workshop: Int)
+  | unknown_applicant(workshop: Int, applicant: Int)
+  | workshop_listed_twice(applicant: Int, workshop: Int)
+  | applicant_listed_twice(workshop: Int, applicant: Int)
+
+Problem is Shown {
+  fn text(self) -> Text {
+    match self {
+      :duplicate_applicant(id) => "two applicants have the ID {id}"
+      :duplicate_workshop(id) => "two workshops have the ID {id}"
+      :negative_openings(id) => "workshop {id} has a negative number of openings"
+      :unknown_workshop(by, id) => "applicant {by} ranks workshop {id}, which isn't in this round"
+      :unknown_applicant(by, id) => "workshop {by} ranks applicant {id}, who isn't in this round"
+      :workshop_listed_twice(by, id) => "applicant {by} ranks workshop {id} twice"
+      :applicant_listed_twice(by, id) => "workshop {by} ranks applicant {id} twice"
+    }
+  }
+}
 
 // The ranking names only IDs that are known, and none of them twice.
 pub spec fn is_sound(ranking: [Choice], known: [Int]) -> Bool {
@@ -50,8 +61,8 @@ pub fn check(applicants: [Applicant], workshops: [Workshop]) fails Problem {
   for applicant in applicants {
     if first_flaw(applicant.ranking, known_workshops) is some(flaw) {
       fail match flaw {
-        :unknown(listed) => :unknown_workshop(Listing { owner: applicant.id, listed })
-        :twice(listed) => :workshop_listed_twice(Listing { owner: applicant.id, listed })
+        :unknown(listed) => :unknown_workshop(applicant.id, listed)
+        :twice(listed) => :workshop_listed_twice(applicant.id, listed)
       }
     }
   }
@@ -61,8 +72,8 @@ pub fn check(applicants: [Applicant], workshops: [Workshop]) fails Problem {
     if workshop.openings < 0 { fail :negative_openings(workshop.id) }
     if first_flaw(workshop.ranking, known_applicants) is some(flaw) {
       fail match flaw {
-        :unknown(listed) => :unknown_applicant(Listing { owner: workshop.id, listed })
-        :twice(listed) => :applicant_listed_twice(Listing { owner: workshop.id, listed })
+        :unknown(listed) => :unknown_applicant(workshop.id, listed)
+        :twice(listed) => :applicant_listed_twice(workshop.id, listed)
       }
     }
   }

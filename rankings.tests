@@ -24,9 +24,10 @@ test "a ranking can't name someone who isn't in the round" {
   expect check(
     [applicant_with(1, [[10], [11]])],
     [workshop_with(10, 1, [])],
-  ) fails :unknown_workshop(Listing { owner: 1, listed: 11 })
+  ) fails :unknown_workshop(1, 11)
   expect check([applicant_with(1, [])], [workshop_with(10, 1, [[1, 2]])]) fails :unknown_applicant(
-    Listing { owner: 10, listed: 2 }
+    10,
+    2,
   )
 }
 
@@ -34,9 +35,9 @@ test "a ranking can't name someone twice" {
   expect check(
     [applicant_with(1, [[10], [10]])],
     [workshop_with(10, 1, [])],
-  ) fails :workshop_listed_twice(Listing { owner: 1, listed: 10 })
+  ) fails :workshop_listed_twice(1, 10)
   expect check(
     [applicant_with(1, [])],
     [workshop_with(10, 1, [[1, 1]])],
-  ) fails :applicant_listed_twice(Listing { owner: 10, listed: 1 })
+  ) fails :applicant_listed_twice(10, 1)
 }

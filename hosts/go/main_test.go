@@ -1,0 +1,44 @@
+package main
+
+import (
+	"errors"
+	"os"
+	"testing"
+
+	"stet/placements"
+)
+
+func Example() {
+	outcome, err := placements.Place(applicants, workshops, 2027)
+	if err != nil {
+		panic(err)
+	}
+	printOutcome(os.Stdout, outcome)
+	// Output:
+	// Dear Ada, you have a place at Rye Street Bakery.
+	// Dear Ben, you have a place at Spoke & Chain.
+	// Dear Cleo, you have a place at Dovetail Cabinets.
+	// Dear Dev, you have a place at Spoke & Chain.
+	// Dear Edith, we're sorry that we couldn't place you.
+	// Unfilled seats at Spoke & Chain: 1
+}
+
+func TestEmptyRound(t *testing.T) {
+	outcome, err := placements.Place(nil, nil, 0)
+	if err != nil || len(outcome.Placements) != 0 || len(outcome.Vacancies) != 0 {
+		t.Fatalf("got %v, %v", outcome, err)
+	}
+}
+
+func TestErrorSaysWhatToMend(t *testing.T) {
+	withoutEdith := applicants[:4]
+	_, err := placements.Place(withoutEdith, workshops, 2027)
+
+	var unknown placements.ProblemUnknownApplicant
+	if !errors.As(err, &unknown) || unknown.Workshop != cabinets || unknown.Applicant != edith {
+		t.Fatalf("got %#v", err)
+	}
+	if want := "workshop 20 ranks applicant 5, who isn't in this round"; err.Error() != want {
+		t.Fatalf("got %q, want %q", err, want)
+	}
+}
