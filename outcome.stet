@@ -7,8 +7,41 @@ pub data Outcome {
   vacancies: List<Vacancy>,
 }
 
-// Where one applicant goes. The workshop is none if they weren't placed.
-pub data Placement { applicant: Int, workshop: Int? }
+// Where one applicant goes, and why they don't go anywhere better.
+pub data Placement {
+  applicant: Int,
+  // This is none if they weren't placed.
+  workshop: Int?,
+  // The choices that they ranked higher, or all of them if they weren't placed. The best is first.
+  misses: List<Miss>,
+}
+
+// A choice that fell through. The applicant gets to see this, so it mustn't hold another applicant,
+// a rank or a count of proposals.
+pub data Miss {
+  workshop: Int,
+  reason: Reason,
+  // The reason as a sentence for the applicant's letter, to follow the workshop's name.
+  explanation: Text,
+}
+
+// Why a choice fell through. If several reasons are true, the first is given.
+pub type Reason =
+  // The workshop asked for no apprentices.
+  | no_openings
+  // The applicant isn't in the workshop's ranking.
+  | not_listed
+  // The workshop is full, and ranked everyone that it got above the applicant.
+  | outranked
+  // The workshop is full, and the applicant tied with someone who got in by the draw.
+  | lost_draw
+
+pub table explain(reason: Reason) -> Str {
+  :no_openings => "This workshop had no openings this time."
+  :not_listed  => "A placement needs both sides to list each other, and this workshop didn't list you."
+  :outranked   => "This workshop listed you, but its seats went to applicants it preferred."
+  :lost_draw   => "You tied for a seat at this workshop, and the draw went to someone else."
+}
 
 // A workshop's unfilled seats.
 pub data Vacancy { workshop: Int, seats: Int }

@@ -1,12 +1,17 @@
 import ./helpers { applicant_with, workshop_with }
-import ./outcome { Vacancy }
+import ./outcome { Reason, Vacancy }
 
 const bakery = 10
 const cabinets = 20
 const bikes = 30
+const pottery = 40
 
 fn Outcome.pairs(self) -> List<(Int, Int?)> {
   @placements.map(placement => (placement.applicant, placement.workshop))
+}
+
+fn Outcome.misses(self, at: Size) -> List<(Int, Reason)> {
+  @placements[at].misses.map(miss => (miss.workshop, miss.reason))
 }
 
 test "an empty round has an empty outcome" {
@@ -80,4 +85,44 @@ test "the undecided are spread among their tied choices" {
   placed =
     place(applicants, [workshop_with(bakery, 400, [ids]), workshop_with(bikes, 400, [ids])], 1)
   expect 160 <= placed.placements.count(placement => placement.workshop == bakery) <= 240
+}
+
+test "someone who isn't placed hears about every choice, best first" {
+  applicants = [
+    applicant_with(1, [[bakery]]),
+    applicant_with(2, [[pottery], [bikes, cabinets], [bakery]]),
+    applicant_with(3, [[bikes]]),
+  ]
+  workshops = [
+    workshop_with(bakery, 1, [[1, 2]]),
+    workshop_with(cabinets, 1, []),
+    workshop_with(bikes, 1, [[3], [2]]),
+    workshop_with(pottery, 0, []),
+  ]
+  expect place(applicants, workshops, 2027).misses(1)
+    == [(pottery, :no_openings), (cabinets, :not_listed), (bikes, :outranked), (bakery, :lost_draw)]
+}
+
+test "an equal or lower choice needs no explanation" {
+  applicants = [applicant_with(1, [[bakery], [cabinets, bikes], [pottery]])]
+  workshops = [
+    workshop_with(bakery, 1, []),
+    workshop_with(cabinets, 1, []),
+    workshop_with(bikes, 1, [[1]]),
+    workshop_with(pottery, 1, []),
+  ]
+  expect place(applicants, workshops, 1).misses(0) == [(bakery, :not_listed)]
+}
+
+test "the draw isn't blamed when its winner was displaced too" {
+  applicants = [1, 2, 3].map(id => applicant_with(id, [[bakery]]))
+  placed = place(applicants, [workshop_with(bakery, 1, [[3], [1, 2]])], 2027)
+  expect placed.misses(each(0, 1)) == [(bakery, :outranked)]
+}
+
+test "an explanation doesn't change with the order of those who got in, or of those who didn't" {
+  applicants = [1, 2, 3, 4, 5].map(id => applicant_with(id, [[bakery]]))
+  one = workshop_with(bakery, 2, [[1], [2], [3], [4], [5]])
+  other = workshop_with(bakery, 2, [[2], [1], [5], [4], [3]])
+  expect place(applicants, [one], 1) == place(applicants, [other], 1)
 }

@@ -69,4 +69,7 @@ func printLetter(out io.Writer, placement placements.Placement) {
 	} else {
 		fmt.Fprintf(out, "Dear %s, we're sorry that we couldn't place you.\n", name)
 	}
+	for _, miss := range placement.Misses {
+		fmt.Fprintf(out, "  %s: %s\n", workshopNames[miss.Workshop], miss.Explanation)
+	}
 }

@@ -17,9 +17,14 @@ func Example() {
 	// Output:
 	// Dear Ada, you have a place at Rye Street Bakery.
 	// Dear Ben, you have a place at Spoke & Chain.
+	//   Rye Street Bakery: You tied for a seat at this workshop, and the draw went to someone else.
 	// Dear Cleo, you have a place at Dovetail Cabinets.
+	//   Millpond Pottery: This workshop had no openings this time.
 	// Dear Dev, you have a place at Spoke & Chain.
+	//   Dovetail Cabinets: This workshop listed you, but its seats went to applicants it preferred.
 	// Dear Edith, we're sorry that we couldn't place you.
+	//   Dovetail Cabinets: This workshop listed you, but its seats went to applicants it preferred.
+	//   Rye Street Bakery: A placement needs both sides to list each other, and this workshop didn't list you.
 	// Unfilled seats at Spoke & Chain: 1
 }
 
