@@ -1,0 +1,126 @@
+// Compares `place` with a search of every possible assignment, on small rounds that are full of
+// ties. The search knows nothing of deferred acceptance, and shares only the tickets with the code.
+
+import random
+import ../draw
+import ../placements { place }
+import ../rankings { Applicant, Choice, Workshop }
+
+// An applicant's ID and a workshop's ID are their positions here.
+data Round { applicants: List<Applicant>, workshops: List<Workshop>, seed: u64 }
+
+fn made_up_ranking(edit rng: random.Rng, others: Int) -> List<Choice> {
+  var ranking = List<Choice>()
+  for id in 0..others {
+    if rng.below(8) > 0 { ranking.push(Choice { id, rank: rng.below(4) }) }
+  }
+
+  ranking
+}
+
+fn made_up_round(seed: u64) -> Round {
+  var rng = random.new(seed)
+  applicant_count = 3 + rng.below(2)
+  var round = Round { applicants: [], workshops: [], seed }
+  for id in 0..applicant_count {
+    round.applicants.push(Applicant { id, ranking: made_up_ranking(edit rng, 3) })
+  }
+
+  for id in 0..3 {
+    openings = [0, 1, 1, 1, 1, 1, 2, 2][rng.below(8)]
+    ranking = made_up_ranking(edit rng, applicant_count)
+    round.workshops.push(Workshop { id, openings, ranking })
+  }
+
+  round
+}
+
+fn rank_in(ranking: [Choice], id: Int) -> Int {
+  ranking.first_where(choice => choice.id == id)?.rank else panic("{id} isn't listed")
+}
+
+// Whether the applicant prefers `one` to `other`, once the draw has broken their ties.
+fn Round.applicant_prefers(self, applicant: Int, one: Int?, other: Int?) -> Bool {
+  first = one else return false
+  second = other else return true
+  ranking = @applicants[applicant].ranking
+  (rank_in(ranking, first), draw.workshop_ticket(@seed, applicant, first))
+    < (rank_in(ranking, second), draw.workshop_ticket(@seed, applicant, second))
+}
+
+fn Round.workshop_prefers(self, workshop: Int, one: Int, other: Int) -> Bool {
+  ranking = @workshops[workshop].ranking
+  (rank_in(ranking, one), draw.applicant_ticket(@seed, one))
+    < (rank_in(ranking, other), draw.applicant_ticket(@seed, other))
+}
+
+// The workshops that the applicant listed and that listed them.
+fn Round.options(self, applicant: Int) -> List<Int> {
+  @applicants[applicant].ranking.map(choice => choice.id).filter(workshop => {
+    @workshops[workshop].ranking.any(choice => choice.id == applicant)
+  })
+}
+
+// Each assignment gives a workshop, or none, for each applicant.
+fn Round.assignments(self) -> List<List<Int?>> {
+  var assignments: List<List<Int?>> = [[]]
+  for applicant in @applicants {
+    var longer = List<List<Int?>>()
+    for start in assignments {
+      longer.push(start + [none])
+      for workshop in @options(applicant.id) {
+        has_room = start.count(got => got == workshop) < @workshops[workshop].openings
+        if has_room { longer.push(start + [some(workshop)]) }
+      }
+    }
+
+    assignments = longer
+  }
+
+  assignments
+}
+
+fn Round.is_stable(self, assignment: [Int?]) -> Bool {
+  for applicant, got in assignment {
+    for workshop in @options(applicant) {
+      if not @applicant_prefers(applicant, workshop, got) { continue }
+      taken = @applicants.filter(other => assignment[other.id] == workshop)
+      if taken.size < @workshops[workshop].openings { return false }
+      if taken.any(other => @workshop_prefers(workshop, applicant, other.id)) { return false }
+    }
+  }
+
+  true
+}
+
+test "each applicant gets the best place that any stable assignment gives them" {
+  var rounds_with_a_choice = 0
+  for seed in 0..3000 {
+    round = made_up_round(u64(seed))
+    placed =
+      place(round.applicants, round.workshops, round.seed).placements.map(one => one.workshop)
+    stable = round.assignments().filter(assignment => round.is_stable(assignment))
+    expect stable.has(placed)
+    for other in stable {
+      for applicant, got in placed {
+        expect not round.applicant_prefers(applicant, other[applicant], got)
+      }
+    }
+
+    if stable.size > 1 { rounds_with_a_choice += 1 }
+  }
+
+  // A round with only one stable assignment doesn't show which side proposed.
+  expect rounds_with_a_choice >= 50
+}
+
+test "shuffling the sign-ups and the lines of each ranking changes nothing" (seed: u64) {
+  round = made_up_round(seed)
+  var rng = random.new(seed), shuffled = copy round
+  rng.shuffle(edit shuffled.applicants)
+  rng.shuffle(edit shuffled.workshops)
+  for edit applicant in shuffled.applicants { rng.shuffle(edit applicant.ranking) }
+  for edit workshop in shuffled.workshops { rng.shuffle(edit workshop.ranking) }
+  expect place(shuffled.applicants, shuffled.workshops, seed)
+    == place(round.applicants, round.workshops, seed)
+}
