@@ -23,6 +23,11 @@ pub data Matching {
 
 // `proposals` has a list for each applicant, in the order that they would make them.
 pub fn deferred_acceptance(proposals: [List<Proposal>], openings: [Int]) -> Matching {
+  proved require is_market(proposals, openings)
+  claim result.is_sound(proposals, openings)
+  claim every applicant in 0..proposals.size { result.is_settled(proposals, applicant) }
+  claim terminates
+
   var matching = Matching {
     refusals: List.filled(proposals.size, Size(0)),
     workshop_of: List<Size?>.filled(proposals.size, none),
@@ -30,33 +35,159 @@ pub fn deferred_acceptance(proposals: [List<Proposal>], openings: [Int]) -> Matc
   }
 
   for newcomer in 0..proposals.size {
+    invariant matching.is_sound(proposals, openings)
+    invariant every other in 0..newcomer { matching.is_settled(proposals, other) }
+    invariant every other in newcomer..proposals.size { matching.workshop_of[other] is none }
+
     // Whoever is turned down proposes next, until someone takes an empty seat or has nowhere to
     // try.
     var applicant: Size = newcomer
-    while proposals[applicant].get(matching.refusals[applicant]) is some(proposal) {
-      applicant = matching.propose(applicant, proposal, openings[proposal.workshop]) else break
-      matching.refusals[applicant] += 1
+    while matching.refusals[applicant] < proposals[applicant].size {
+      invariant matching.is_sound(proposals, openings)
+      invariant applicant <= newcomer and matching.workshop_of[applicant] is none
+      invariant every other in 0..newcomer + 1 {
+        other == applicant or matching.is_settled(proposals, other)
+      }
+
+      invariant every other in newcomer + 1..proposals.size { matching.workshop_of[other] is none }
+      decreases proposals.sum(list => list.size) - matching.refusals.sum()
+
+      applicant = matching.propose(applicant, proposals, openings) else break
     }
   }
 
   matching
 }
 
-// Returns who is turned down, which is the applicant, someone that they displace or nobody.
-fn Matching.propose(edit self, applicant: Size, proposal: Proposal, openings: Int) -> Size? {
-  edit seats = @seats[proposal.workshop]
-  seat = Seat { applicant, standing: proposal.standing }
-  if seats.size < openings {
-    seats.push(seat)
-    @workshop_of[applicant] = proposal.workshop
+// Makes the applicant's next proposal. Returns who is turned down, which is the applicant, someone
+// that they displace or nobody.
+fn Matching.propose(
+  edit self,
+  applicant: Size,
+  proposals: [List<Proposal>],
+  openings: [Int],
+) -> Size? {
+  proved require @is_sound(proposals, openings), applicant < proposals.size
+  proved require not @is_settled(proposals, applicant)
+  claim @fits(proposals, openings)
+  claim @has_seats_for_the_placed()
+  claim @has_only_the_placed_in_seats(proposals)
+  claim @has_room(openings)
+  claim @has_grounds_for_refusals(proposals, openings)
+  claim if result is some(refused) {
+    refused < proposals.size
+      and (refused == applicant or (old @workshop_of)[refused] is not none)
+      and @workshop_of[refused] is none
+      and @refusals.sum() == (old @refusals).sum() + 1
+  }
+
+  claim result == applicant or @workshop_of[applicant] is not none
+  claim every other in 0..proposals.size {
+    if other != applicant and result != other {
+      @workshop_of[other] == (old @workshop_of)[other]
+        and @refusals[other] == (old @refusals)[other]
+    }
+  }
+
+  Proposal { workshop, standing } = proposals[applicant][@refusals[applicant]]
+  edit seats = @seats[workshop]
+  if seats.size < openings[workshop] {
+    seats.push(Seat { applicant, standing })
+    @workshop_of[applicant] = workshop
     return none
   }
 
-  weakest = seats.find_max_by(taken => taken.standing) else return applicant
-  if seats[weakest].standing <= seat.standing { return applicant }
+  var refused = applicant
+  if seats.find_max_by(seat => seat.standing) is some(weakest)
+      and standing < seats[weakest].standing {
+    refused = replace(edit seats[weakest], Seat { applicant, standing }).applicant
+    @workshop_of[refused] = none
+    @workshop_of[applicant] = workshop
+  }
 
-  displaced = replace(edit seats[weakest], seat).applicant
-  @workshop_of[displaced] = none
-  @workshop_of[applicant] = proposal.workshop
-  displaced
+  @refusals[refused] += 1
+  refused
+}
+
+// Every proposal goes to a workshop that exists, and no workshop has fewer than 0 openings.
+pub spec fn is_market(proposals: [List<Proposal>], openings: [Int]) -> Bool {
+  (every count in openings { count >= 0 }) and every list in proposals {
+    every proposal in list { proposal.workshop < openings.size }
+  }
+}
+
+// The workshop has no empty seat, and nobody in it stands lower than this.
+pub spec fn is_closed_to(seats: [Seat], openings: Int, standing: Standing) -> Bool {
+  seats.size == openings and every seat in seats { seat.standing <= standing }
+}
+
+// What stays true from the first proposal to the last.
+pub spec fn Matching.is_sound(self, proposals: [List<Proposal>], openings: [Int]) -> Bool {
+  @fits(proposals, openings)
+    and @has_seats_for_the_placed()
+    and @has_only_the_placed_in_seats(proposals)
+    and @has_room(openings)
+    and @has_grounds_for_refusals(proposals, openings)
+}
+
+pub spec fn Matching.fits(self, proposals: [List<Proposal>], openings: [Int]) -> Bool {
+  is_market(proposals, openings)
+    and @refusals.size == proposals.size
+    and @workshop_of.size == proposals.size
+    and @seats.size == openings.size
+    and every applicant in 0..proposals.size { @refusals[applicant] <= proposals[applicant].size }
+}
+
+pub spec fn Matching.has_seats_for_the_placed(self) -> Bool {
+  every applicant, got in @workshop_of {
+    if got is some(workshop) {
+      workshop < @seats.size and any seat in @seats[workshop] { seat.applicant == applicant }
+    }
+  }
+}
+
+// Each seat holds a different applicant, by the first of their proposals that wasn't refused.
+pub spec fn Matching.has_only_the_placed_in_seats(self, proposals: [List<Proposal>]) -> Bool {
+  require @refusals.size == proposals.size, @workshop_of.size == proposals.size
+
+  every workshop, seats in @seats {
+    seats.all_distinct(seat => seat.applicant) and every seat in seats {
+      seat.applicant < proposals.size
+        and @workshop_of[seat.applicant] == workshop
+        and proposals[seat.applicant].get(@refusals[seat.applicant]) is some(proposal)
+        and proposal.workshop == workshop
+        and proposal.standing == seat.standing
+    }
+  }
+}
+
+pub spec fn Matching.has_room(self, openings: [Int]) -> Bool {
+  require @seats.size == openings.size
+
+  every workshop, seats in @seats {
+    seats.size <= openings[workshop] and seats.size == @workshop_of.count(got => got == workshop)
+  }
+}
+
+// A workshop only trades up, so it never comes to regret a refusal.
+pub spec fn Matching.has_grounds_for_refusals(
+  self,
+  proposals: [List<Proposal>],
+  openings: [Int],
+) -> Bool {
+  require @fits(proposals, openings)
+
+  every applicant, list in proposals {
+    every at in 0..@refusals[applicant] {
+      is_closed_to(@seats[list[at].workshop], openings[list[at].workshop], list[at].standing)
+    }
+  }
+}
+
+// The applicant has a seat, or has nowhere left to try.
+pub spec fn Matching.is_settled(self, proposals: [List<Proposal>], applicant: Int) -> Bool {
+  require 0 <= applicant < proposals.size
+  require @refusals.size == proposals.size, @workshop_of.size == proposals.size
+
+  @workshop_of[applicant] is not none or @refusals[applicant] == proposals[applicant].size
 }

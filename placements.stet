@@ -3,11 +3,18 @@
 import ./outcome { Outcome }
 import ./rankings { Applicant, Problem, Workshop }
 import ./round
+import ./rules
 
 // Runs deferred acceptance with applicants proposing. `seed` decides the draw that breaks ties, so
 // the same rankings and seed always give the same outcome, in whatever order they're listed.
 export fn place(applicants: [Applicant], workshops: [Workshop], seed: u64) -> Outcome
     fails Problem {
+  claim succeeds == rankings.is_valid(applicants, workshops)
+  claim if succeeds { rules.is_stable(applicants, workshops, result.placements) }
+  claim if succeeds { rules.covers_everyone(applicants, result.placements) }
+  claim if succeeds { rules.is_mutual(applicants, workshops, result.placements) }
+  claim if succeeds { rules.is_within_openings(workshops, result.placements) }
+
   rankings.check(applicants, workshops)
   round.decide(
     applicants.sorted_by(applicant => applicant.id),

@@ -1,38 +1,78 @@
 // Turns rankings into proposals, and the matching that they lead to into an outcome.
 
+part proofs/round
+
 import ./draw
 import ./matching { Matching, Proposal, Seat, Standing, deferred_acceptance }
 import ./outcome { Miss, Outcome, Placement, Reason, Vacancy, explain }
 import ./rankings { Applicant, Choice, Workshop }
+import ./rules { prefers, rank_in, seats_taken }
 
-// The input has to be valid. The outcome lists applicants and workshops in the order given.
+// Takes a valid round, with both sides in order of ID.
 pub fn decide(applicants: [Applicant], workshops: [Workshop], seed: u64) -> Outcome {
+  proved require rankings.is_valid(applicants, workshops)
+  proved require every j in 0..applicants.size {
+    every i in 0..j { applicants[i].id <= applicants[j].id }
+  }
+
+  claim rules.covers_everyone(applicants, result.placements)
+  claim rules.is_mutual(applicants, workshops, result.placements)
+  claim rules.is_within_openings(workshops, result.placements)
+  claim rules.is_stable(applicants, workshops, result.placements)
+
   directory = Directory.of(workshops)
-  proposals = applicants.map(applicant => proposals_of(applicant, directory, seed))
-  matched = deferred_acceptance(proposals, directory.openings)
+  var proposals = List<List<Proposal>>()
+  for at, applicant in applicants {
+    invariant proposals.size == at
+    invariant every i in 0..at {
+      are_proposals_of(proposals[i], applicants[i], workshops, seed)
+    }
+
+    proposals.push(proposals_of(applicant, workshops, directory, seed))
+  }
+
+  matched = deferred_acceptance(proposals, workshops.map(workshop => workshop.openings))
 
   var placements = List<Placement>()
   for at, applicant in applicants {
+    invariant placements.size == at
+    invariant every i in 0..at {
+      reports(placements[i], applicants[i], matched.workshop_of[i], workshops)
+    }
+
     workshop = matched.workshop_of[at].map(position => workshops[position].id)
-    misses = misses_of(applicant, workshop, directory, matched)
+    misses = misses_of(applicant, workshop, workshops, directory, matched)
     placements.push(Placement { applicant: applicant.id, workshop, misses })
   }
 
+  spec run = Run { applicants, workshops, seed, proposals, matched, placements }
+  proof keeps_the_rules(run)
   Outcome { placements, vacancies: vacancies_of(workshops, matched) }
 }
 
 // Finds a workshop by its ID, and an applicant in its ranking, without a search.
-type Directory { positions: Map<Int, Size>, openings: List<Int>, ranks: List<Map<Int, Int>> }
+type Directory { positions: Map<Int, Size>, ranks: List<Map<Int, Int>> }
 
 fn Directory.of(workshops: [Workshop]) -> Directory {
-  var directory = Directory { positions: Map(), openings: [], ranks: [] }
+  proved require every workshop in workshops { workshop.ranking.all_distinct(choice => choice.id) }
+  claim result.describes(workshops)
+
+  var directory = Directory { positions: Map(), ranks: [] }
   for position, workshop in workshops {
+    invariant directory.describes(workshops[..position])
+
     directory.positions[workshop.id] = position
-    directory.openings.push(workshop.openings)
-    directory.ranks.push(Map.of(workshop.ranking, choice => (choice.id, choice.rank)))
+    directory.ranks.push(ranks_by_id(workshop.ranking))
   }
 
   directory
+}
+
+fn ranks_by_id(ranking: [Choice]) -> Map<Int, Int> {
+  proved require ranking.all_distinct(choice => choice.id)
+  claim every id: Int { result.get(id) == rank_in(ranking, id) }
+
+  Map.of(ranking, choice => (choice.id, choice.rank))
 }
 
 fn Directory.position_of(self, workshop: Int) -> Size {
@@ -40,10 +80,36 @@ fn Directory.position_of(self, workshop: Int) -> Size {
 }
 
 // An applicant proposes only to the workshops that listed them too.
-fn proposals_of(applicant: Applicant, directory: Directory, seed: u64) -> List<Proposal> {
+fn proposals_of(
+  applicant: Applicant,
+  workshops: [Workshop],
+  directory: Directory,
+  seed: u64,
+) -> List<Proposal> {
+  proved require directory.describes(workshops), workshops.all_distinct(workshop => workshop.id)
+  proved require applicant.ranking.all_distinct(choice => choice.id)
+  claim are_proposals_of(result, applicant, workshops, seed)
+
   ticket = draw.applicant_ticket(seed, applicant.id)
+  choices = best_first(applicant, seed)
   var proposals = List<Proposal>()
-  for choice in best_first(applicant, seed) {
+  for at, choice in choices {
+    invariant every proposal in proposals { is_proposal_of(proposal, applicant, workshops, seed) }
+    invariant is_best_first(proposals, applicant, workshops)
+    invariant every proposal in proposals {
+      every later in at..choices.size {
+        own_rank(proposal, applicant, workshops) <= choices[later].rank
+      }
+    }
+
+    invariant every done in 0..at {
+      every position, shop in workshops {
+        if shop.id == choices[done].id and rank_in(shop.ranking, applicant.id) is not none {
+          any proposal in proposals { proposal.workshop == position }
+        }
+      }
+    }
+
     workshop = directory.position_of(choice.id)
     rank = directory.ranks[workshop].get(applicant.id) else continue
     proposals.push(Proposal { workshop, standing: Standing { rank, ticket } })
@@ -54,6 +120,12 @@ fn proposals_of(applicant: Applicant, directory: Directory, seed: u64) -> List<P
 
 // The applicant's choices, with their ties broken by the draw.
 fn best_first(applicant: Applicant, seed: u64) -> List<Choice> {
+  claim every choice in result { applicant.ranking.has(choice) }
+  claim every choice in applicant.ranking { result.has(choice) }
+  claim every j in 0..result.size {
+    every i in 0..j { result[i].rank <= result[j].rank }
+  }
+
   var drawn = applicant.ranking.map(choice => {
     (choice, draw.workshop_ticket(seed, applicant.id, choice.id))
   })
@@ -65,6 +137,7 @@ fn best_first(applicant: Applicant, seed: u64) -> List<Choice> {
 fn misses_of(
   applicant: Applicant,
   got: Int?,
+  workshops: [Workshop],
   directory: Directory,
   matched: Matching,
 ) -> List<Miss> {
@@ -72,7 +145,7 @@ fn misses_of(
   for choice in higher_choices(applicant.ranking, got) {
     position = directory.position_of(choice.id)
     rank = directory.ranks[position].get(applicant.id)
-    reason = reason_for(directory.openings[position], rank, matched.seats[position])
+    reason = reason_for(workshops[position].openings, rank, matched.seats[position])
     misses.push(Miss { workshop: choice.id, reason, explanation: explain(reason) })
   }
 

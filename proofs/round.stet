@@ -1,0 +1,202 @@
+// Why the matching's facts about positions give the rules' facts about IDs.
+
+part of round
+
+spec fn Directory.describes(self, workshops: [Workshop]) -> Bool {
+  @ranks.size == workshops.size
+    and (every workshop in workshops { @positions.has(workshop.id) })
+    and (every id, position in @positions {
+      position < workshops.size and workshops[position].id == id
+    })
+    and every position, workshop in workshops {
+      every id: Int { @ranks[position].get(id) == rank_in(workshop.ranking, id) }
+    }
+}
+
+// Both sides listed each other, and the proposal has the applicant's true rank and ticket.
+spec fn is_proposal_of(
+  proposal: Proposal,
+  applicant: Applicant,
+  workshops: [Workshop],
+  seed: u64,
+) -> Bool {
+  proposal.workshop < workshops.size
+    and rank_in(applicant.ranking, workshops[proposal.workshop].id) is not none
+    and rank_in(workshops[proposal.workshop].ranking, applicant.id) == proposal.standing.rank
+    and proposal.standing.ticket == draw.applicant_ticket(seed, applicant.id)
+}
+
+// The rank that the applicant gave the workshop that they're proposing to.
+spec fn own_rank(proposal: Proposal, applicant: Applicant, workshops: [Workshop]) -> Int {
+  workshop = workshops.get(proposal.workshop) else return 0
+  rank_in(applicant.ranking, workshop.id) else 0
+}
+
+spec fn is_best_first(proposals: [Proposal], applicant: Applicant, workshops: [Workshop]) -> Bool {
+  every j in 0..proposals.size {
+    every i in 0..j {
+      own_rank(proposals[i], applicant, workshops) <= own_rank(proposals[j], applicant, workshops)
+    }
+  }
+}
+
+spec fn are_proposals_of(
+  proposals: [Proposal],
+  applicant: Applicant,
+  workshops: [Workshop],
+  seed: u64,
+) -> Bool {
+  (every proposal in proposals { is_proposal_of(proposal, applicant, workshops, seed) })
+    and is_best_first(proposals, applicant, workshops)
+    and every position, workshop in workshops {
+      if rank_in(applicant.ranking, workshop.id) is not none
+          and rank_in(workshop.ranking, applicant.id) is not none {
+        any proposal in proposals { proposal.workshop == position }
+      }
+    }
+}
+
+// The placement gives the IDs of this applicant, and of the workshop at this position.
+spec fn reports(
+  placement: Placement,
+  applicant: Applicant,
+  got: Size?,
+  workshops: [Workshop],
+) -> Bool {
+  placement.applicant == applicant.id and match got {
+    some(position) => position < workshops.size and placement.workshop == workshops[position].id
+    none => placement.workshop is none
+  }
+}
+
+// All that one call of `decide` was given and worked out.
+spec data Run {
+  applicants: [Applicant],
+  workshops: [Workshop],
+  seed: u64,
+  proposals: [List<Proposal>],
+  matched: Matching,
+  placements: [Placement],
+}
+
+spec fn Run.is_finished(self) -> Bool {
+  @applicants.all_distinct(applicant => applicant.id)
+    and @workshops.all_distinct(workshop => workshop.id)
+    and @proposals.size == @applicants.size
+    and @placements.size == @applicants.size
+    and @matched.is_sound(@proposals, @workshops.map(workshop => workshop.openings))
+    and every at, applicant in @applicants {
+      are_proposals_of(@proposals[at], applicant, @workshops, @seed)
+        and @matched.is_settled(@proposals, at)
+        and reports(@placements[at], applicant, @matched.workshop_of[at], @workshops)
+    }
+}
+
+// The seat is this applicant's, with the rank that the workshop gave them and their own ticket.
+spec fn is_seat_of(seat: Seat, applicant: Int, workshop: Workshop, seed: u64) -> Bool {
+  rank_in(workshop.ranking, applicant) == seat.standing.rank
+    and seat.standing.ticket == draw.applicant_ticket(seed, applicant)
+}
+
+// The seats are those of the applicants who are placed at this workshop.
+spec fn are_seats_of(
+  seats: [Seat],
+  workshop: Workshop,
+  placements: [Placement],
+  seed: u64,
+) -> Bool {
+  seats.size == seats_taken(workshop.id, placements)
+    and (every placement in placements {
+      if placement.workshop == workshop.id {
+        any seat in seats { is_seat_of(seat, placement.applicant, workshop, seed) }
+      }
+    })
+    and every seat in seats {
+      any placement in placements {
+        placement.workshop == workshop.id and is_seat_of(seat, placement.applicant, workshop, seed)
+      }
+    }
+}
+
+// The workshop didn't list the applicant, or is full of those who stand at least as high.
+spec fn turns_away(workshop: Workshop, seats: [Seat], applicant: Int, seed: u64) -> Bool {
+  rank = rank_in(workshop.ranking, applicant) else return true
+  seats.size == workshop.openings and every seat in seats {
+    seat.standing.rank < rank
+      or (seat.standing.rank == rank
+        and seat.standing.ticket <= draw.applicant_ticket(seed, applicant))
+  }
+}
+
+proof fn counts_agree(placements: [Placement], id: Int, workshop_of: [Size?], position: Int) {
+  require placements.size == workshop_of.size
+  require every at, placement in placements {
+    (placement.workshop == id) == (workshop_of[at] == position)
+  }
+
+  claim seats_taken(id, placements) == workshop_of.count(got => got == position)
+
+  if placements.size > 0 {
+    counts_agree(
+      placements[..placements.size - 1],
+      id,
+      workshop_of[..placements.size - 1],
+      position,
+    )
+  }
+}
+
+proof fn seats_are_the_placed(run: Run, position: Int) {
+  require run.is_finished(), 0 <= position < run.workshops.size
+  claim are_seats_of(run.matched.seats[position], run.workshops[position], run.placements, run.seed)
+
+  workshop = run.workshops[position]
+  counts_agree(run.placements, workshop.id, run.matched.workshop_of, position)
+  prove every seat in run.matched.seats[position] {
+    run.placements[seat.applicant].workshop == workshop.id
+      and is_seat_of(seat, run.placements[seat.applicant].applicant, workshop, run.seed)
+  }
+}
+
+// An applicant proposed to each workshop that they prefer and that listed them, and was refused.
+proof fn higher_choice_turned_away(run: Run, at: Int, position: Int) {
+  require run.is_finished(), 0 <= at < run.applicants.size, 0 <= position < run.workshops.size
+  require prefers(
+    run.applicants[at].ranking,
+    run.workshops[position].id,
+    run.placements[at].workshop,
+  )
+  claim turns_away(
+    run.workshops[position],
+    run.matched.seats[position],
+    run.applicants[at].id,
+    run.seed,
+  )
+
+  if run.proposals[at].find_where(proposal => proposal.workshop == position) is some(tried) {
+    prove tried < run.matched.refusals[at]
+  }
+}
+
+proof fn keeps_the_rules(run: Run) {
+  require run.is_finished()
+  claim rules.is_mutual(run.applicants, run.workshops, run.placements)
+  claim rules.is_within_openings(run.workshops, run.placements)
+  claim rules.is_stable(run.applicants, run.workshops, run.placements)
+
+  prove every position, workshop in run.workshops {
+    are_seats_of(run.matched.seats[position], workshop, run.placements, run.seed)
+  } by {
+    seats_are_the_placed(run, position)
+  }
+
+  prove every at, applicant in run.applicants {
+    every position, workshop in run.workshops {
+      if prefers(applicant.ranking, workshop.id, run.placements[at].workshop) {
+        not rules.would_take(workshop, applicant.id, run.placements)
+      }
+    }
+  } by {
+    higher_choice_turned_away(run, at, position)
+  }
+}
