@@ -14,6 +14,12 @@ export fn place(applicants: [Applicant], workshops: [Workshop], seed: u64) -> Ou
   claim if succeeds { rules.covers_everyone(applicants, result.placements) }
   claim if succeeds { rules.is_mutual(applicants, workshops, result.placements) }
   claim if succeeds { rules.is_within_openings(workshops, result.placements) }
+  claim if succeeds {
+    rules.reports_vacancies(workshops, result.placements, result.vacancies)
+  }
+
+  claim if succeeds { rules.explains_higher_choices(applicants, result.placements) }
+  claim if succeeds { rules.gives_true_reasons(workshops, result.placements, seed) }
 
   rankings.check(applicants, workshops)
   round.decide(

@@ -15,10 +15,17 @@ pub fn decide(applicants: [Applicant], workshops: [Workshop], seed: u64) -> Outc
     every i in 0..j { applicants[i].id <= applicants[j].id }
   }
 
+  proved require every j in 0..workshops.size {
+    every i in 0..j { workshops[i].id <= workshops[j].id }
+  }
+
   claim rules.covers_everyone(applicants, result.placements)
   claim rules.is_mutual(applicants, workshops, result.placements)
   claim rules.is_within_openings(workshops, result.placements)
   claim rules.is_stable(applicants, workshops, result.placements)
+  claim rules.reports_vacancies(workshops, result.placements, result.vacancies)
+  claim rules.explains_higher_choices(applicants, result.placements)
+  claim rules.gives_true_reasons(workshops, result.placements, seed)
 
   directory = Directory.of(workshops)
   var proposals = List<List<Proposal>>()
@@ -38,6 +45,13 @@ pub fn decide(applicants: [Applicant], workshops: [Workshop], seed: u64) -> Outc
     invariant placements.size == at
     invariant every i in 0..at {
       reports(placements[i], applicants[i], matched.workshop_of[i], workshops)
+        and are_misses_of(
+          placements[i].misses,
+          applicants[i],
+          placements[i].workshop,
+          workshops,
+          matched.seats,
+        )
     }
 
     workshop = matched.workshop_of[at].map(position => workshops[position].id)
@@ -47,6 +61,7 @@ pub fn decide(applicants: [Applicant], workshops: [Workshop], seed: u64) -> Outc
 
   spec run = Run { applicants, workshops, seed, proposals, matched, placements }
   proof keeps_the_rules(run)
+  proof explains_every_miss(run)
   Outcome { placements, vacancies: vacancies_of(workshops, matched) }
 }
 
@@ -141,8 +156,20 @@ fn misses_of(
   directory: Directory,
   matched: Matching,
 ) -> List<Miss> {
+  proved require directory.describes(workshops), workshops.all_distinct(workshop => workshop.id)
+  proved require applicant.ranking.all_distinct(choice => choice.id)
+  proved require matched.seats.size == workshops.size
+  claim are_misses_of(result, applicant, got, workshops, matched.seats)
+
+  choices = higher_choices(applicant.ranking, got)
   var misses = List<Miss>()
-  for choice in higher_choices(applicant.ranking, got) {
+  for at, choice in choices {
+    invariant misses.size == at
+    invariant every i in 0..at {
+      misses[i].workshop == choices[i].id
+        and is_miss_of(misses[i], applicant.id, workshops, matched.seats)
+    }
+
     position = directory.position_of(choice.id)
     rank = directory.ranks[position].get(applicant.id)
     reason = reason_for(workshops[position].openings, rank, matched.seats[position])
@@ -154,6 +181,11 @@ fn misses_of(
 
 // The choices that beat the one that the applicant got, by rank and then by ID.
 fn higher_choices(ranking: [Choice], got: Int?) -> List<Choice> {
+  proved require ranking.all_distinct(choice => choice.id)
+  claim every id: Int {
+    prefers(ranking, id, got) == any choice in result { choice.id == id }
+  }
+
   var higher = match ranking.first_where(choice => choice.id == got) {
     some(placed) => ranking.filter(choice => choice.rank < placed.rank)
     none => copy ranking
@@ -166,14 +198,25 @@ fn higher_choices(ranking: [Choice], got: Int?) -> List<Choice> {
 // Why a workshop that gave someone this rank, or none, didn't take them. It goes by the final
 // seats, since someone who lost a draw along the way may have been outranked in the end anyway.
 fn reason_for(openings: Int, rank: Int?, seats: [Seat]) -> Reason {
+  claim fits_seats(result, openings, rank, seats)
+
   if openings == 0 { return :no_openings }
   if rank is none { return :not_listed }
   if seats.any(seat => seat.standing.rank == rank) { :lost_draw } else { :outranked }
 }
 
 fn vacancies_of(workshops: [Workshop], matched: Matching) -> List<Vacancy> {
+  proved require matched.seats.size == workshops.size
+  proved require every j in 0..workshops.size {
+    every i in 0..j { workshops[i].id < workshops[j].id }
+  }
+
+  claim are_vacancies_of(result, workshops, matched.seats)
+
   var vacancies = List<Vacancy>()
   for position, workshop in workshops {
+    invariant are_vacancies_of(vacancies, workshops[..position], matched.seats)
+
     seats = workshop.openings - matched.seats[position].size
     if seats > 0 { vacancies.push(Vacancy { workshop: workshop.id, seats }) }
   }

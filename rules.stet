@@ -1,7 +1,8 @@
 // What an outcome has to be like, in terms of the IDs and rankings that the caller handed in.
 // Only claims use this, and it knows nothing of how the outcome was found.
 
-import ./outcome { Outcome, Placement, Vacancy }
+import ./draw
+import ./outcome { Placement, Reason, Vacancy, explain }
 import ./rankings { Applicant, Choice, Workshop }
 
 // The rank that a ranking gives an ID, or none if it isn't listed.
@@ -84,4 +85,82 @@ pub spec fn is_mutual(
 // No workshop gets more apprentices than it asked for.
 pub spec fn is_within_openings(workshops: [Workshop], placements: [Placement]) -> Bool {
   every workshop in workshops { seats_taken(workshop.id, placements) <= workshop.openings }
+}
+
+// Each workshop with seats left is listed once, in order of ID, with the right number.
+pub spec fn reports_vacancies(
+  workshops: [Workshop],
+  placements: [Placement],
+  vacancies: [Vacancy],
+) -> Bool {
+  (every workshop in workshops {
+    seats_taken(workshop.id, placements) == workshop.openings
+      or any vacancy in vacancies { vacancy.workshop == workshop.id }
+  })
+    and (every vacancy in vacancies {
+      vacancy.seats > 0 and any workshop in workshops {
+        workshop.id == vacancy.workshop
+          and seats_taken(workshop.id, placements) + vacancy.seats == workshop.openings
+      }
+    })
+    and every j in 0..vacancies.size {
+      every i in 0..j { vacancies[i].workshop < vacancies[j].workshop }
+    }
+}
+
+// Each applicant hears about all the choices that they prefer to what they got, and no others.
+pub spec fn explains_higher_choices(applicants: [Applicant], placements: [Placement]) -> Bool {
+  every applicant in applicants {
+    every placement in placements {
+      if placement.applicant == applicant.id {
+        every id: Int {
+          prefers(applicant.ranking, id, placement.workshop)
+            == any miss in placement.misses { miss.workshop == id }
+        }
+      }
+    }
+  }
+}
+
+// Each reason is true, and its wording depends on nothing else.
+pub spec fn gives_true_reasons(workshops: [Workshop], placements: [Placement], seed: u64) -> Bool {
+  every placement in placements {
+    every miss in placement.misses {
+      miss.explanation == explain(miss.reason) and every workshop in workshops {
+        if workshop.id == miss.workshop {
+          is_true(miss.reason, placement.applicant, workshop, placements, seed)
+        }
+      }
+    }
+  }
+}
+
+pub spec fn is_true(
+  reason: Reason,
+  applicant: Int,
+  workshop: Workshop,
+  placements: [Placement],
+  seed: u64,
+) -> Bool {
+  if workshop.openings == 0 { return reason is :no_openings }
+  rank = rank_in(workshop.ranking, applicant) else return reason is :not_listed
+  is_full = seats_taken(workshop.id, placements) == workshop.openings
+  match reason {
+    :no_openings | :not_listed => false
+    :outranked => is_full and every other in placements {
+      if other.workshop == workshop.id { prefers(workshop.ranking, other.applicant, applicant) }
+    }
+    :lost_draw => is_full
+      and (any other in placements {
+        other.workshop == workshop.id and rank_in(workshop.ranking, other.applicant) == rank
+      })
+      and every other in placements {
+        if other.workshop == workshop.id
+            and not prefers(workshop.ranking, other.applicant, applicant) {
+          rank_in(workshop.ranking, other.applicant) == rank
+            and draw.applicant_ticket(seed, other.applicant)
+              <= draw.applicant_ticket(seed, applicant)
+        }
+      }
+  }
 }

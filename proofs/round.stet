@@ -180,6 +180,10 @@ proof fn higher_choice_turned_away(run: Run, at: Int, position: Int) {
 
 proof fn keeps_the_rules(run: Run) {
   require run.is_finished()
+  claim every position, workshop in run.workshops {
+    run.matched.seats[position].size == seats_taken(workshop.id, run.placements)
+  }
+
   claim rules.is_mutual(run.applicants, run.workshops, run.placements)
   claim rules.is_within_openings(run.workshops, run.placements)
   claim rules.is_stable(run.applicants, run.workshops, run.placements)
@@ -199,4 +203,111 @@ proof fn keeps_the_rules(run: Run) {
   } by {
     higher_choice_turned_away(run, at, position)
   }
+}
+
+// The reason that `reason_for` gives is the one that the workshop's final seats bear out.
+spec fn fits_seats(reason: Reason, openings: Int, rank: Int?, seats: [Seat]) -> Bool {
+  match reason {
+    :no_openings => openings == 0
+    :not_listed => openings != 0 and rank is none
+    :outranked => openings != 0
+      and rank is not none
+      and every seat in seats { seat.standing.rank != rank }
+    :lost_draw => openings != 0 and any seat in seats { seat.standing.rank == rank }
+  }
+}
+
+spec fn is_miss_of(miss: Miss, applicant: Int, workshops: [Workshop], seats: [List<Seat>]) -> Bool {
+  miss.explanation == explain(miss.reason)
+    and seats.size == workshops.size
+    and every position, workshop in workshops {
+      if workshop.id == miss.workshop {
+        fits_seats(
+          miss.reason,
+          workshop.openings,
+          rank_in(workshop.ranking, applicant),
+          seats[position],
+        )
+      }
+    }
+}
+
+spec fn are_misses_of(
+  misses: [Miss],
+  applicant: Applicant,
+  got: Int?,
+  workshops: [Workshop],
+  seats: [List<Seat>],
+) -> Bool {
+  (every id: Int {
+    prefers(applicant.ranking, id, got) == any miss in misses { miss.workshop == id }
+  }) and every miss in misses { is_miss_of(miss, applicant.id, workshops, seats) }
+}
+
+proof fn reason_is_true(
+  reason: Reason,
+  applicant: Int,
+  workshop: Workshop,
+  seats: [Seat],
+  placements: [Placement],
+  seed: u64,
+) {
+  require are_seats_of(seats, workshop, placements, seed),
+    turns_away(workshop, seats, applicant, seed)
+  require fits_seats(reason, workshop.openings, rank_in(workshop.ranking, applicant), seats)
+  claim rules.is_true(reason, applicant, workshop, placements, seed)
+}
+
+proof fn explains_every_miss(run: Run) {
+  require run.is_finished()
+  require every at, placement in run.placements {
+    are_misses_of(
+      placement.misses,
+      run.applicants[at],
+      placement.workshop,
+      run.workshops,
+      run.matched.seats,
+    )
+  }
+
+  claim rules.explains_higher_choices(run.applicants, run.placements)
+  claim rules.gives_true_reasons(run.workshops, run.placements, run.seed)
+
+  prove every at, placement in run.placements {
+    every miss in placement.misses {
+      every position, workshop in run.workshops {
+        if workshop.id == miss.workshop {
+          rules.is_true(miss.reason, placement.applicant, workshop, run.placements, run.seed)
+        }
+      }
+    }
+  } by {
+    seats_are_the_placed(run, position)
+    higher_choice_turned_away(run, at, position)
+    reason_is_true(
+      miss.reason,
+      placement.applicant,
+      workshop,
+      run.matched.seats[position],
+      run.placements,
+      run.seed,
+    )
+  }
+}
+
+spec fn are_vacancies_of(vacancies: [Vacancy], workshops: [Workshop], seats: [List<Seat>]) -> Bool {
+  workshops.size <= seats.size
+    and (every position, workshop in workshops {
+      seats[position].size >= workshop.openings
+        or any vacancy in vacancies { vacancy.workshop == workshop.id }
+    })
+    and (every vacancy in vacancies {
+      vacancy.seats > 0 and any position, workshop in workshops {
+        workshop.id == vacancy.workshop
+          and seats[position].size + vacancy.seats == workshop.openings
+      }
+    })
+    and every j in 0..vacancies.size {
+      every i in 0..j { vacancies[i].workshop < vacancies[j].workshop }
+    }
 }
