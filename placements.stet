@@ -1,5 +1,7 @@
 // Places apprentices with workshops, from both sides' rankings.
 
+must only panic explicitly
+
 import ./outcome { Outcome }
 import ./rankings { Applicant, Problem, Workshop }
 import ./round
@@ -20,11 +22,13 @@ export fn place(applicants: [Applicant], workshops: [Workshop], seed: u64) -> Ou
 
   claim if succeeds { rules.explains_higher_choices(applicants, result.placements) }
   claim if succeeds { rules.gives_true_reasons(workshops, result.placements, seed) }
+  claim terminates
 
   rankings.check(applicants, workshops)
-  round.decide(
-    applicants.sorted_by(applicant => applicant.id),
-    workshops.sorted_by(workshop => workshop.id),
-    seed,
-  )
+
+  // From here on, nothing can tell who signed up first.
+  sorted_applicants = rankings.applicants_by_id(applicants)
+  sorted_workshops = rankings.workshops_by_id(workshops)
+  proof rankings.stays_valid(applicants, workshops, sorted_applicants, sorted_workshops)
+  round.decide(sorted_applicants, sorted_workshops, seed)
 }

@@ -48,6 +48,23 @@ pub spec fn is_valid(applicants: [Applicant], workshops: [Workshop]) -> Bool {
     and (every workshop in workshops { workshop.openings >= 0 })
 }
 
+// A valid round is valid in any order.
+pub proof fn stays_valid(
+  applicants: [Applicant],
+  workshops: [Workshop],
+  other_applicants: [Applicant],
+  other_workshops: [Workshop],
+) {
+  require is_permutation(applicants, other_applicants), is_permutation(workshops, other_workshops)
+  require is_valid(applicants, workshops)
+  claim is_valid(other_applicants, other_workshops)
+
+  permutation_distinct(applicants, other_applicants, applicant => applicant.id)
+  permutation_distinct(workshops, other_workshops, workshop => workshop.id)
+  permutation_has_same_items(applicants, other_applicants)
+  permutation_has_same_items(workshops, other_workshops)
+}
+
 // Fails with the first mistake that it finds.
 pub fn check(applicants: [Applicant], workshops: [Workshop]) fails Problem {
   claim succeeds == is_valid(applicants, workshops)
@@ -77,6 +94,18 @@ pub fn check(applicants: [Applicant], workshops: [Workshop]) fails Problem {
       }
     }
   }
+}
+
+pub fn applicants_by_id(applicants: [Applicant]) -> List<Applicant> {
+  claim is_permutation(applicants, result)
+
+  applicants.sorted_by(applicant => applicant.id)
+}
+
+pub fn workshops_by_id(workshops: [Workshop]) -> List<Workshop> {
+  claim is_permutation(workshops, result)
+
+  workshops.sorted_by(workshop => workshop.id)
 }
 
 type Flaw = unknown(Int) | twice(Int)

@@ -211,6 +211,7 @@ fn vacancies_of(workshops: [Workshop], matched: Matching) -> List<Vacancy> {
     every i in 0..j { workshops[i].id < workshops[j].id }
   }
 
+  proved require every workshop in workshops { workshop.openings >= 0 }
   claim are_vacancies_of(result, workshops, matched.seats)
 
   var vacancies = List<Vacancy>()

@@ -1,0 +1,38 @@
+// Rules that compare two calls.
+
+import ./placements { place }
+import ./rankings { Applicant, Workshop, applicants_by_id, is_valid, workshops_by_id }
+
+// The order in which applicants and workshops signed up makes no difference to the outcome.
+pub proof fn sign_up_order_is_ignored(
+  applicants: [Applicant],
+  workshops: [Workshop],
+  other_applicants: [Applicant],
+  other_workshops: [Workshop],
+  seed: u64,
+) {
+  require is_permutation(applicants, other_applicants), is_permutation(workshops, other_workshops)
+  require is_valid(applicants, workshops)
+  claim is_valid(other_applicants, other_workshops)
+  claim if place(applicants, workshops, seed) returns one {
+    if place(other_applicants, other_workshops, seed) returns other { one == other }
+  }
+
+  rankings.stays_valid(applicants, workshops, other_applicants, other_workshops)
+  applicants_sort_alike(applicants, other_applicants)
+  workshops_sort_alike(workshops, other_workshops)
+}
+
+proof fn applicants_sort_alike(one: [Applicant], other: [Applicant]) {
+  require is_permutation(one, other), one.all_distinct(applicant => applicant.id)
+  claim applicants_by_id(one) == applicants_by_id(other)
+
+  permutation_sorted(applicants_by_id(other), applicants_by_id(one), (a, b) => a.id < b.id)
+}
+
+proof fn workshops_sort_alike(one: [Workshop], other: [Workshop]) {
+  require is_permutation(one, other), one.all_distinct(workshop => workshop.id)
+  claim workshops_by_id(one) == workshops_by_id(other)
+
+  permutation_sorted(workshops_by_id(other), workshops_by_id(one), (a, b) => a.id < b.id)
+}
