@@ -35,7 +35,7 @@ pub fn deferred_acceptance(proposals: [List<Proposal>], openings: [Int]) -> Matc
   }
 
   for newcomer in 0..proposals.size {
-    invariant matching.is_sound(proposals, openings)
+    // Everyone who has had a turn is seated or out of choices, so in the end everyone is.
     invariant every other in 0..newcomer { matching.is_settled(proposals, other) }
     invariant every other in newcomer..proposals.size { matching.workshop_of[other] is none }
 

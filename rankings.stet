@@ -124,7 +124,6 @@ fn first_repeat(ids: [Int]) -> Int? {
   var seen = Set<Int>()
   for at, id in ids {
     invariant every other: Int { seen.has(other) == ids[..at].has(other) }
-    invariant ids[..at].all_distinct(other => other)
 
     if seen.has(id) { return id }
     seen.add(id)

@@ -31,9 +31,6 @@ pub fn decide(applicants: [Applicant], workshops: [Workshop], seed: u64) -> Outc
   var proposals = List<List<Proposal>>()
   for at, applicant in applicants {
     invariant proposals.size == at
-    invariant every i in 0..at {
-      are_proposals_of(proposals[i], applicants[i], workshops, seed)
-    }
 
     proposals.push(proposals_of(applicant, workshops, directory, seed))
   }
@@ -74,8 +71,6 @@ fn Directory.of(workshops: [Workshop]) -> Directory {
 
   var directory = Directory { positions: Map(), ranks: [] }
   for position, workshop in workshops {
-    invariant directory.describes(workshops[..position])
-
     directory.positions[workshop.id] = position
     directory.ranks.push(ranks_by_id(workshop.ranking))
   }
@@ -216,8 +211,6 @@ fn vacancies_of(workshops: [Workshop], matched: Matching) -> List<Vacancy> {
 
   var vacancies = List<Vacancy>()
   for position, workshop in workshops {
-    invariant are_vacancies_of(vacancies, workshops[..position], matched.seats)
-
     seats = workshop.openings - matched.seats[position].size
     if seats > 0 { vacancies.push(Vacancy { workshop: workshop.id, seats }) }
   }

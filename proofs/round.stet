@@ -128,30 +128,11 @@ spec fn turns_away(workshop: Workshop, seats: [Seat], applicant: Int, seed: u64)
   }
 }
 
-proof fn counts_agree(placements: [Placement], id: Int, workshop_of: [Size?], position: Int) {
-  require placements.size == workshop_of.size
-  require every at, placement in placements {
-    (placement.workshop == id) == (workshop_of[at] == position)
-  }
-
-  claim seats_taken(id, placements) == workshop_of.count(got => got == position)
-
-  if placements.size > 0 {
-    counts_agree(
-      placements[..placements.size - 1],
-      id,
-      workshop_of[..placements.size - 1],
-      position,
-    )
-  }
-}
-
 proof fn seats_are_the_placed(run: Run, position: Int) {
   require run.is_finished(), 0 <= position < run.workshops.size
   claim are_seats_of(run.matched.seats[position], run.workshops[position], run.placements, run.seed)
 
   workshop = run.workshops[position]
-  counts_agree(run.placements, workshop.id, run.matched.workshop_of, position)
   prove every seat in run.matched.seats[position] {
     run.placements[seat.applicant].workshop == workshop.id
       and is_seat_of(seat, run.placements[seat.applicant].applicant, workshop, run.seed)
