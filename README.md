@@ -1,4 +1,122 @@
 # Fair Apprentice Placements
 
-A library for a Go service that matches apprentices to workshops from both sides' rankings, and
-explains why anyone missed a higher choice.
+A library for a Go service that matches apprentices to workshops. Give it both sides' rankings, each
+workshop's openings and a seed. It runs deferred acceptance with applicants proposing, and returns
+the placements, the unfilled seats and why each higher choice fell through. It sees only ID numbers.
+
+## Build it
+The library is written in Stet, and builds to a plain Go package, which needs Go 1.24 and no cgo.
+
+```sh
+stet release placements.stet --lib go -o dist/go
+cd hosts/go
+go run . -seed 2027   # prints letters for five made-up applicants
+go test .
+```
+
+To use it in your service, add it to go.mod as [hosts/go/go.mod](hosts/go/go.mod) does.
+
+## Call it
+```go
+package main
+
+import (
+	"fmt"
+	"log"
+
+	"stet/placements"
+)
+
+func main() {
+	// A lower rank is better, and equal ranks are a tie. Leave out anyone who isn't acceptable.
+	applicants := []placements.Applicant{
+		{ID: 1, Ranking: []placements.Choice{{ID: 10, Rank: 1}, {ID: 20, Rank: 2}}},
+		{ID: 2, Ranking: []placements.Choice{{ID: 10, Rank: 1}, {ID: 20, Rank: 2}}},
+	}
+	workshops := []placements.Workshop{
+		{ID: 10, Openings: 1, Ranking: []placements.Choice{{ID: 1, Rank: 1}, {ID: 2, Rank: 1}}},
+		{ID: 20, Openings: 2, Ranking: []placements.Choice{{ID: 2, Rank: 1}}},
+	}
+
+	const seed = 2027 // Draw a new one after each spring's rankings are in, and keep it.
+	outcome, err := placements.Place(applicants, workshops, seed)
+	if err != nil {
+		log.Fatal(err)
+	}
+	for _, placement := range outcome.Placements {
+		if placement.Workshop != nil {
+			fmt.Println(placement.Applicant, "goes to", *placement.Workshop)
+		}
+		for _, miss := range placement.Misses {
+			fmt.Println("  missed", miss.Workshop, "-", miss.Explanation)
+		}
+	}
+	fmt.Printf("%+v\n", outcome.Vacancies)
+}
+```
+```
+1 goes to 10
+2 goes to 20
+  missed 10 - You tied for a seat at this workshop, and the draw went to someone else.
+[{Workshop:20 Seats:1}]
+```
+
+Placements and vacancies come in order of ID. `Place` returns a `Problem`, which names the IDs, if
+two applicants or two workshops share an ID, if openings are negative, or if a ranking names someone
+twice or someone who isn't in the round. Several goroutines may call it at once. It takes about 4 ms
+for 400 applicants with 8 choices each, and 0.3 s for 900 who each rank 300 workshops.
+
+## Explanations
+An applicant gets a `Miss` for each workshop that they ranked above the one they got, or for all
+their choices if they weren't placed. The best comes first. A `Miss` has a sentence for the letter,
+and the first of these reasons that's true:
+
+| Reason | The workshop |
+|-|-|
+| `ReasonNoOpenings` | asked for no apprentices |
+| `ReasonNotListed` | didn't list the applicant |
+| `ReasonOutranked` | is full, and ranked everyone it got above the applicant |
+| `ReasonLostDraw` | is full, and the applicant tied with someone who got in by the draw |
+
+It names no other applicant and gives no rank. It does tell applicants how a workshop saw *them*,
+which is an open question in [NOTES.md](NOTES.md).
+
+## Ties
+Each applicant draws one ticket, which counts at every workshop, and the lower ticket wins a tie. A
+ticket is the first 16 hex digits of a SHA-256 hash of the seed and the ID, so anyone can check it:
+
+```sh
+printf '2027 applicant 1' | sha256sum   # 4e8a4fad7fd398d9…
+```
+
+An applicant's own ties are broken in the same way, by the hash of `2027 applicant 1 workshop 10`.
+Choose the seed once the IDs and rankings are final, by rolling dice for instance, and stick to it.
+Someone who can try several seeds can pick who wins a tie.
+
+## What's proved
+For every call that returns ([placements.stet](placements.stet), [rules.stet](rules.stet) and
+[proved.stet](proved.stet)):
+- No applicant would rather be at a workshop that would gladly take them, into an empty seat or over
+  someone it got.
+- Every applicant appears exactly once, and is placed only if both sides listed each other.
+- No workshop gets more apprentices than it asked for, and the unfilled seats are exactly right.
+- Each applicant hears about every higher choice, and about no other workshop. Each reason is true,
+  and its sentence depends only on the reason. If it's a lost draw, nobody of the same rank got in
+  with a higher ticket.
+- The same rankings and seed give the same outcome, in whatever order the applicants and workshops
+  are listed.
+- A round is refused if it has one of the mistakes above, and only then.
+
+It's also proved that a call never loops forever.
+
+## What's only tested
+- Each applicant gets the best place that any stable assignment gives them, once the draw has broken
+  the ties. That's compared with a search of every assignment on 3,000 small rounds.
+- The tickets are the hashes described above, and a low ID wins a tie no more often than a high one.
+- The order of the lines within a ranking makes no difference.
+- The order of an applicant's misses, the wording, and which mistake an error names.
+- The generated Go, since the proofs are about the Stet source. Go tests check the placements and
+  seats again, for up to 20,000 applicants.
+
+One lookup of a workshop by its ID is checked at run time. If a bug made it fail, `Place` would
+return an error.

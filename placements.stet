@@ -26,7 +26,7 @@ export fn place(applicants: [Applicant], workshops: [Workshop], seed: u64) -> Ou
 
   rankings.check(applicants, workshops)
 
-  // From here on, nothing can tell who signed up first.
+  // Sorting drops the order of the sign-ups, so nothing after it can depend on that.
   sorted_applicants = rankings.applicants_by_id(applicants)
   sorted_workshops = rankings.workshops_by_id(workshops)
   proof rankings.stays_valid(applicants, workshops, sorted_applicants, sorted_workshops)
