@@ -41,3 +41,26 @@ test "a ranking can't name someone twice" {
     [workshop_with(10, 1, [[1, 1]])],
   ) fails :applicant_listed_twice(10, 1)
 }
+
+fn message_for(applicants: [Applicant], workshops: [Workshop]) -> Text {
+  check(applicants, workshops) catch problem { return problem.text() }
+  panic("the round has no mistake")
+}
+
+// The coordinator mends her records from these, so each has to name the right side and IDs.
+test "each mistake is put into words" {
+  ann = applicant_with(1, [])
+  bakery = workshop_with(10, 1, [])
+  expect message_for([ann, ann], []) == "two applicants have the ID 1"
+  expect message_for([], [bakery, bakery]) == "two workshops have the ID 10"
+  expect message_for([], [workshop_with(10, -1, [])])
+    == "workshop 10 has a negative number of openings"
+  expect message_for([applicant_with(1, [[11]])], [bakery])
+    == "applicant 1 ranks workshop 11, which isn't in this round"
+  expect message_for([ann], [workshop_with(10, 1, [[2]])])
+    == "workshop 10 ranks applicant 2, who isn't in this round"
+  expect message_for([applicant_with(1, [[10], [10]])], [bakery])
+    == "applicant 1 ranks workshop 10 twice"
+  expect message_for([ann], [workshop_with(10, 1, [[1, 1]])])
+    == "workshop 10 ranks applicant 1 twice"
+}

@@ -35,6 +35,29 @@ func TestEmptyRound(t *testing.T) {
 	}
 }
 
+// A service may go by an error's fields and not its words, so those mustn't be swapped either.
+func TestErrorsNameTheirIDs(t *testing.T) {
+	round := func(byAda ranking, openings int, byBakery ranking) spring {
+		return spring{
+			[]placements.Applicant{{ID: ada, Ranking: byAda}},
+			[]placements.Workshop{{ID: bakery, Openings: openings, Ranking: byBakery}},
+		}
+	}
+	for want, s := range map[error]spring{
+		placements.ProblemDuplicateApplicant{Applicant: ada}:                     {applicants: []placements.Applicant{{ID: ada}, {ID: ada}}},
+		placements.ProblemDuplicateWorkshop{Workshop: bakery}:                    {workshops: []placements.Workshop{{ID: bakery}, {ID: bakery}}},
+		placements.ProblemNegativeOpenings{Workshop: bakery}:                     round(nil, -1, nil),
+		placements.ProblemUnknownWorkshop{Applicant: ada, Workshop: bikes}:       round(ranking{{ID: bikes}}, 1, nil),
+		placements.ProblemUnknownApplicant{Workshop: bakery, Applicant: ben}:     round(nil, 1, ranking{{ID: ben}}),
+		placements.ProblemWorkshopListedTwice{Applicant: ada, Workshop: bakery}:  round(ranking{{ID: bakery}, {ID: bakery}}, 1, nil),
+		placements.ProblemApplicantListedTwice{Workshop: bakery, Applicant: ada}: round(nil, 1, ranking{{ID: ada}, {ID: ada}}),
+	} {
+		if _, err := placements.Place(s.applicants, s.workshops, 2027); !errors.Is(err, want) {
+			t.Errorf("got %#v, want %#v", err, want)
+		}
+	}
+}
+
 func TestErrorSaysWhatToMend(t *testing.T) {
 	withoutEdith := applicants[:4]
 	_, err := placements.Place(withoutEdith, workshops, 2027)
