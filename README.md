@@ -105,7 +105,8 @@ For every call that returns ([placements.stet](placements.stet), [rules.stet](ru
   with a higher ticket.
 - The same rankings and seed give the same outcome, in whatever order the applicants and workshops
   are listed.
-- A round is refused if it has one of the mistakes above, and only then.
+- A round is refused if it has one of the mistakes above, and only then. The error's kind and IDs
+  are those of a mistake that the round really has.
 
 It's also proved that a call never loops forever.
 
@@ -114,7 +115,7 @@ It's also proved that a call never loops forever.
   the ties. That's compared with a search of every assignment on 3,000 small rounds.
 - The tickets are the hashes described above, and a low ID wins a tie no more often than a high one.
 - The order of the lines within a ranking makes no difference.
-- The order of an applicant's misses, the wording, and which mistake an error names.
+- The order of an applicant's misses, and the wording of the four explanations and the seven errors.
 - The generated Go, since the proofs are about the Stet source. Go tests check the placements and
   seats again, for up to 20,000 applicants.
 

@@ -12,6 +12,7 @@ import ./rules
 export fn place(applicants: [Applicant], workshops: [Workshop], seed: u64) -> Outcome
     fails Problem {
   claim succeeds == rankings.is_valid(applicants, workshops)
+  claim if fails Problem(problem) { rankings.has_mistake(applicants, workshops, problem) }
   claim if succeeds { rules.is_stable(applicants, workshops, result.placements) }
   claim if succeeds { rules.covers_everyone(applicants, result.placements) }
   claim if succeeds { rules.is_mutual(applicants, workshops, result.placements) }

@@ -48,6 +48,35 @@ pub spec fn is_valid(applicants: [Applicant], workshops: [Workshop]) -> Bool {
     and (every workshop in workshops { workshop.openings >= 0 })
 }
 
+// The round really has this mistake, at the IDs that it names.
+pub spec fn has_mistake(applicants: [Applicant], workshops: [Workshop], problem: Problem) -> Bool {
+  applicant_ids = applicants.map(applicant => applicant.id)
+  workshop_ids = workshops.map(workshop => workshop.id)
+  match problem {
+    :duplicate_applicant(id) => has_twice(applicant_ids, id)
+    :duplicate_workshop(id) => has_twice(workshop_ids, id)
+    :negative_openings(id) => any workshop in workshops {
+      workshop.id == id and workshop.openings < 0
+    }
+    :unknown_workshop(by, id) => not workshop_ids.has(id)
+      and any applicant in applicants { applicant.id == by and ids_in(applicant.ranking).has(id) }
+    :unknown_applicant(by, id) => not applicant_ids.has(id)
+      and any workshop in workshops { workshop.id == by and ids_in(workshop.ranking).has(id) }
+    :workshop_listed_twice(by, id) => any applicant in applicants {
+      applicant.id == by and has_twice(ids_in(applicant.ranking), id)
+    }
+    :applicant_listed_twice(by, id) => any workshop in workshops {
+      workshop.id == by and has_twice(ids_in(workshop.ranking), id)
+    }
+  }
+}
+
+spec fn ids_in(ranking: [Choice]) -> [Int] { ranking.map(choice => choice.id) }
+
+spec fn has_twice(ids: [Int], id: Int) -> Bool {
+  any at, later in ids { later == id and ids[..at].has(id) }
+}
+
 // A valid round is valid in any order.
 pub proof fn stays_valid(
   applicants: [Applicant],
@@ -68,6 +97,7 @@ pub proof fn stays_valid(
 // Fails with the first mistake that it finds.
 pub fn check(applicants: [Applicant], workshops: [Workshop]) fails Problem {
   claim succeeds == is_valid(applicants, workshops)
+  claim if fails Problem(problem) { has_mistake(applicants, workshops, problem) }
 
   applicant_ids = applicants.map(applicant => applicant.id)
   workshop_ids = workshops.map(workshop => workshop.id)
@@ -75,7 +105,10 @@ pub fn check(applicants: [Applicant], workshops: [Workshop]) fails Problem {
   if first_repeat(workshop_ids) is some(id) { fail :duplicate_workshop(id) }
 
   known_workshops = Set.of(workshop_ids)
-  for applicant in applicants {
+  for at, applicant in applicants {
+    // The prover can find this and the next loop's invariant, but only by a long search.
+    invariant every i in 0..at { is_sound(applicants[i].ranking, workshop_ids) }
+
     if first_flaw(applicant.ranking, known_workshops) is some(flaw) {
       fail match flaw {
         :unknown(listed) => :unknown_workshop(applicant.id, listed)
@@ -85,7 +118,11 @@ pub fn check(applicants: [Applicant], workshops: [Workshop]) fails Problem {
   }
 
   known_applicants = Set.of(applicant_ids)
-  for workshop in workshops {
+  for at, workshop in workshops {
+    invariant every i in 0..at {
+      workshops[i].openings >= 0 and is_sound(workshops[i].ranking, applicant_ids)
+    }
+
     if workshop.openings < 0 { fail :negative_openings(workshop.id) }
     if first_flaw(workshop.ranking, known_applicants) is some(flaw) {
       fail match flaw {
@@ -111,6 +148,12 @@ pub fn workshops_by_id(workshops: [Workshop]) -> List<Workshop> {
 type Flaw = unknown(Int) | twice(Int)
 
 fn first_flaw(ranking: [Choice], known: Set<Int>) -> Flaw? {
+  claim (result is none)
+    == (ranking.all_distinct(choice => choice.id)
+      and every choice in ranking { known.has(choice.id) })
+  claim if result is some(:unknown(id)) { ids_in(ranking).has(id) and not known.has(id) }
+  claim if result is some(:twice(id)) { has_twice(ids_in(ranking), id) }
+
   if ranking.first_where(choice => not known.has(choice.id)) is some(choice) {
     return :unknown(choice.id)
   }
@@ -120,6 +163,7 @@ fn first_flaw(ranking: [Choice], known: Set<Int>) -> Flaw? {
 
 fn first_repeat(ids: [Int]) -> Int? {
   claim (result is none) == ids.all_distinct(id => id)
+  claim if result is some(id) { has_twice(ids, id) }
 
   var seen = Set<Int>()
   for at, id in ids {
