@@ -10,7 +10,11 @@ Standing is Ordered
 // An applicant's request for a seat.
 pub data Proposal { workshop: Size, standing: Standing }
 
-pub data Seat { applicant: Size, standing: Standing }
+// A workshop keeps the lowest seats. Between equal standings the earlier position wins, so no two
+// applicants ever tie, and it doesn't matter who proposed first.
+pub data Seat { standing: Standing, applicant: Size }
+
+Seat is Ordered
 
 pub data Matching {
   // For each applicant, how many of their proposals have been turned down.
@@ -90,17 +94,17 @@ fn Matching.propose(
   }
 
   Proposal { workshop, standing } = proposals[applicant][@refusals[applicant]]
+  wanted = Seat { standing, applicant }
   edit seats = @seats[workshop]
   if seats.size < openings[workshop] {
-    seats.push(Seat { applicant, standing })
+    seats.push(wanted)
     @workshop_of[applicant] = workshop
     return none
   }
 
   var refused = applicant
-  if seats.find_max_by(seat => seat.standing) is some(weakest)
-      and standing < seats[weakest].standing {
-    refused = replace(edit seats[weakest], Seat { applicant, standing }).applicant
+  if seats.find_max_by(seat => seat) is some(weakest) and wanted < seats[weakest] {
+    refused = replace(edit seats[weakest], wanted).applicant
     @workshop_of[refused] = none
     @workshop_of[applicant] = workshop
   }
@@ -116,9 +120,20 @@ pub spec fn is_market(proposals: [List<Proposal>], openings: [Int]) -> Bool {
   }
 }
 
-// The workshop has no empty seat, and nobody in it stands lower than this.
-pub spec fn is_closed_to(seats: [Seat], openings: Int, standing: Standing) -> Bool {
-  seats.size == openings and every seat in seats { seat.standing <= standing }
+// A workshop would rather have the first applicant than the second.
+pub spec fn beats(
+  standing: Standing,
+  applicant: Int,
+  other_standing: Standing,
+  other: Int,
+) -> Bool {
+  standing < other_standing or (standing == other_standing and applicant < other)
+}
+
+// The workshop has no empty seat, and would rather have everyone in it than this applicant.
+pub spec fn is_closed_to(seats: [Seat], openings: Int, standing: Standing, applicant: Int) -> Bool {
+  seats.size == openings
+    and every seat in seats { beats(seat.standing, seat.applicant, standing, applicant) }
 }
 
 // What stays true from the first proposal to the last.
@@ -179,7 +194,8 @@ pub spec fn Matching.has_grounds_for_refusals(
 
   every applicant, list in proposals {
     every at in 0..@refusals[applicant] {
-      is_closed_to(@seats[list[at].workshop], openings[list[at].workshop], list[at].standing)
+      Proposal { workshop, standing } = list[at]
+      is_closed_to(@seats[workshop], openings[workshop], standing, applicant)
     }
   }
 }

@@ -37,3 +37,20 @@ test "where the two sides disagree, the applicants get their way" {
   second = [to(1, rank: 2), to(0, rank: 1)]
   expect deferred_acceptance([first, second], [1, 1]).workshop_of == [0, 1]
 }
+
+test "the earlier position settles equal tickets, for a seat that's held" {
+  tied = [to(0, rank: 1, ticket: 5)]
+  expect deferred_acceptance([tied, tied], [1]).workshop_of == [0, none]
+}
+
+test "the earlier position settles equal tickets, even if it proposes later" {
+  displaced = [to(1, rank: 2), to(0, rank: 1, ticket: 5)]
+  tied = [to(0, rank: 1, ticket: 5)]
+  expect deferred_acceptance([displaced, tied, [to(1, rank: 1)]], [1, 1]).workshop_of
+    == [0, none, 1]
+}
+
+test "the earlier position settles equal tickets, when one of two has to make room" {
+  tied = [to(0, rank: 2, ticket: 5)]
+  expect deferred_acceptance([tied, tied, [to(0, rank: 1)]], [2]).workshop_of == [0, none, 0]
+}
