@@ -100,9 +100,10 @@ For every call that returns ([placements.stet](placements.stet), [rules.stet](ru
   someone it got.
 - Every applicant appears exactly once, and is placed only if both sides listed each other.
 - No workshop gets more apprentices than it asked for, and the unfilled seats are exactly right.
-- Each applicant hears about every higher choice, and about no other workshop. Each reason is true,
-  and its sentence depends only on the reason. If it's a lost draw, nobody of the same rank got in
-  with a higher ticket.
+- Each applicant hears about every higher choice, once, and about no other workshop. The best comes
+  first, and tied ones come in order of ID.
+- Each reason is true, and its sentence depends only on the reason. If it's a lost draw, nobody of
+  the same rank got in with a higher ticket.
 - The same rankings and seed give the same outcome, in whatever order the applicants and workshops
   are listed.
 - A round is refused if it has one of the mistakes above, and only then. The error's kind and IDs
@@ -115,7 +116,7 @@ It's also proved that a call never loops forever.
   the ties. That's compared with a search of every assignment on 3,000 small rounds.
 - The tickets are the hashes described above, and a low ID wins a tie no more often than a high one.
 - The order of the lines within a ranking makes no difference.
-- The order of an applicant's misses, and the wording of the four explanations and the seven errors.
+- The wording of the four explanations and the seven errors.
 - The generated Go, since the proofs are about the Stet source. Go tests check the placements and
   seats again, for up to 20,000 applicants.
 

@@ -22,6 +22,7 @@ export fn place(applicants: [Applicant], workshops: [Workshop], seed: u64) -> Ou
   }
 
   claim if succeeds { rules.explains_higher_choices(applicants, result.placements) }
+  claim if succeeds { rules.lists_misses_in_order(applicants, result.placements) }
   claim if succeeds { rules.gives_true_reasons(workshops, result.placements, seed) }
   claim terminates
 

@@ -103,6 +103,13 @@ test "someone who isn't placed hears about every choice, best first" {
     == [(pottery, :no_openings), (cabinets, :not_listed), (bikes, :outranked), (bakery, :lost_draw)]
 }
 
+test "tied choices that fall through are listed once each, in order of ID" (seed: u64) {
+  applicants = [applicant_with(1, [[pottery], [cabinets, bikes, bakery]])]
+  workshops = [bikes, pottery, bakery, cabinets].map(id => workshop_with(id, 1, []))
+  missed = place(applicants, workshops, seed).placements[0].misses.map(miss => miss.workshop)
+  expect missed == [pottery, bakery, cabinets, bikes]
+}
+
 test "an equal or lower choice needs no explanation" {
   applicants = [applicant_with(1, [[bakery], [cabinets, bikes], [pottery]])]
   workshops = [

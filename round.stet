@@ -25,6 +25,7 @@ pub fn decide(applicants: [Applicant], workshops: [Workshop], seed: u64) -> Outc
   claim rules.is_stable(applicants, workshops, result.placements)
   claim rules.reports_vacancies(workshops, result.placements, result.vacancies)
   claim rules.explains_higher_choices(applicants, result.placements)
+  claim rules.lists_misses_in_order(applicants, result.placements)
   claim rules.gives_true_reasons(workshops, result.placements, seed)
 
   directory = Directory.of(workshops)
@@ -179,6 +180,13 @@ fn higher_choices(ranking: [Choice], got: Int?) -> List<Choice> {
   proved require ranking.all_distinct(choice => choice.id)
   claim every id: Int {
     prefers(ranking, id, got) == any choice in result { choice.id == id }
+  }
+
+  claim every choice in result { rank_in(ranking, choice.id) == choice.rank }
+  claim every j in 0..result.size {
+    every i in 0..j {
+      (result[i].rank, result[i].id) < (result[j].rank, result[j].id)
+    }
   }
 
   var higher = match ranking.first_where(choice => choice.id == got) {

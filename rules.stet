@@ -2,7 +2,7 @@
 // Only claims use this, and it knows nothing of how the outcome was found.
 
 import ./draw
-import ./outcome { Placement, Reason, Vacancy, explain }
+import ./outcome { Miss, Placement, Reason, Vacancy, explain }
 import ./rankings { Applicant, Choice, Workshop }
 
 // The rank that a ranking gives an ID, or none if it isn't listed.
@@ -118,6 +118,25 @@ pub spec fn explains_higher_choices(applicants: [Applicant], placements: [Placem
             == any miss in placement.misses { miss.workshop == id }
         }
       }
+    }
+  }
+}
+
+// An applicant's misses are listed best first, and tied ones in order of ID. So none comes twice.
+pub spec fn are_in_order(misses: [Miss], ranking: [Choice]) -> Bool {
+  every j in 0..misses.size {
+    every i in 0..j {
+      prefers(ranking, misses[i].workshop, misses[j].workshop)
+        or (rank_in(ranking, misses[i].workshop) == rank_in(ranking, misses[j].workshop)
+          and misses[i].workshop < misses[j].workshop)
+    }
+  }
+}
+
+pub spec fn lists_misses_in_order(applicants: [Applicant], placements: [Placement]) -> Bool {
+  every applicant in applicants {
+    every placement in placements {
+      if placement.applicant == applicant.id { are_in_order(placement.misses, applicant.ranking) }
     }
   }
 }

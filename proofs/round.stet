@@ -222,7 +222,9 @@ spec fn are_misses_of(
 ) -> Bool {
   (every id: Int {
     prefers(applicant.ranking, id, got) == any miss in misses { miss.workshop == id }
-  }) and every miss in misses { is_miss_of(miss, applicant.id, workshops, seats) }
+  })
+    and rules.are_in_order(misses, applicant.ranking)
+    and every miss in misses { is_miss_of(miss, applicant.id, workshops, seats) }
 }
 
 proof fn reason_is_true(
@@ -252,6 +254,7 @@ proof fn explains_every_miss(run: Run) {
   }
 
   claim rules.explains_higher_choices(run.applicants, run.placements)
+  claim rules.lists_misses_in_order(run.applicants, run.placements)
   claim rules.gives_true_reasons(run.workshops, run.placements, run.seed)
 
   prove every at, placement in run.placements {
