@@ -98,6 +98,8 @@ For every call that returns ([placements.stet](placements.stet), [rules.stet](ru
 [proved.stet](proved.stet)):
 - No applicant would rather be at a workshop that would gladly take them, into an empty seat or over
   someone it got.
+- That's still so when a tie on either side counts as a preference for the lower ticket, or for the
+  lower ID if the tickets are equal. So the draw settles applicants' own ties as well as workshops'.
 - Every applicant appears exactly once, and is placed only if both sides listed each other.
 - No workshop gets more apprentices than it asked for, and the unfilled seats are exactly right.
 - Each applicant hears about every higher choice, once, and about no other workshop. The best comes

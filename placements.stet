@@ -14,6 +14,10 @@ export fn place(applicants: [Applicant], workshops: [Workshop], seed: u64) -> Ou
   claim succeeds == rankings.is_valid(applicants, workshops)
   claim if fails Problem(problem) { rankings.has_mistake(applicants, workshops, problem) }
   claim if succeeds { rules.is_stable(applicants, workshops, result.placements) }
+  claim if succeeds {
+    rules.is_stable_after_draw(applicants, workshops, result.placements, seed)
+  }
+
   claim if succeeds { rules.covers_everyone(applicants, result.placements) }
   claim if succeeds { rules.is_mutual(applicants, workshops, result.placements) }
   claim if succeeds { rules.is_within_openings(workshops, result.placements) }

@@ -62,6 +62,14 @@ test "a workshop's tie goes to the lower ticket" {
   expect placed.pairs() == [(1, bakery), (2, none)]
 }
 
+// `printf '2027 applicant 1 workshop 10' | sha256sum` and the like give applicant 1 the tickets
+// 043e… and 2885… for these two workshops, and applicant 2 the tickets ccd6… and 86b8….
+test "an applicant's own tie goes to the lower ticket" {
+  applicants = [1, 2].map(id => applicant_with(id, [[bakery, cabinets]]))
+  workshops = [bakery, cabinets].map(id => workshop_with(id, 2, [[1, 2]]))
+  expect place(applicants, workshops, 2027).pairs() == [(1, bakery), (2, cabinets)]
+}
+
 // A fair draw gives each of them 300 wins, with a standard deviation of 14.
 test "the first to sign up wins a tie no more often than the last" {
   applicants = [0, 1, 2].map(id => applicant_with(id, [[bakery]]))

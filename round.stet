@@ -6,7 +6,7 @@ import ./draw
 import ./matching { Matching, Proposal, Seat, Standing, deferred_acceptance }
 import ./outcome { Miss, Outcome, Placement, Reason, Vacancy, explain }
 import ./rankings { Applicant, Choice, Workshop }
-import ./rules { prefers, rank_in, seats_taken }
+import ./rules { applicant_prefers, prefers, rank_in, seats_taken }
 
 // Takes a valid round, with both sides in order of ID.
 pub fn decide(applicants: [Applicant], workshops: [Workshop], seed: u64) -> Outcome {
@@ -23,6 +23,7 @@ pub fn decide(applicants: [Applicant], workshops: [Workshop], seed: u64) -> Outc
   claim rules.is_mutual(applicants, workshops, result.placements)
   claim rules.is_within_openings(workshops, result.placements)
   claim rules.is_stable(applicants, workshops, result.placements)
+  claim rules.is_stable_after_draw(applicants, workshops, result.placements, seed)
   claim rules.reports_vacancies(workshops, result.placements, result.vacancies)
   claim rules.explains_higher_choices(applicants, result.placements)
   claim rules.lists_misses_in_order(applicants, result.placements)
@@ -59,6 +60,7 @@ pub fn decide(applicants: [Applicant], workshops: [Workshop], seed: u64) -> Outc
 
   spec run = Run { applicants, workshops, seed, proposals, matched, placements }
   proof keeps_the_rules(run)
+  proof follows_the_draw(run)
   proof explains_every_miss(run)
   Outcome { placements, vacancies: vacancies_of(workshops, matched) }
 }
@@ -106,10 +108,10 @@ fn proposals_of(
   var proposals = List<Proposal>()
   for at, choice in choices {
     invariant every proposal in proposals { is_proposal_of(proposal, applicant, workshops, seed) }
-    invariant is_best_first(proposals, applicant, workshops)
+    invariant is_best_first(proposals, applicant, workshops, seed)
     invariant every proposal in proposals {
       every later in at..choices.size {
-        own_rank(proposal, applicant, workshops) <= choices[later].rank
+        applicant_prefers(applicant, workshops[proposal.workshop].id, choices[later].id, seed)
       }
     }
 
@@ -131,10 +133,13 @@ fn proposals_of(
 
 // The applicant's choices, with their ties broken by the draw.
 fn best_first(applicant: Applicant, seed: u64) -> List<Choice> {
+  proved require applicant.ranking.all_distinct(choice => choice.id)
   claim every choice in result { applicant.ranking.has(choice) }
   claim every choice in applicant.ranking { result.has(choice) }
   claim every j in 0..result.size {
-    every i in 0..j { result[i].rank <= result[j].rank }
+    every i in 0..j {
+      applicant_prefers(applicant, result[i].id, result[j].id, seed)
+    }
   }
 
   var drawn = applicant.ranking.map(choice => {

@@ -53,6 +53,56 @@ pub spec fn is_stable(
   }
 }
 
+// The applicant's preference once their ties are broken, by the lower ticket and then the lower ID.
+pub spec fn applicant_prefers(applicant: Applicant, id: Int, other: Int?, seed: u64) -> Bool {
+  rank = rank_in(applicant.ranking, id) else return false
+  other_id = other else return true
+  other_rank = rank_in(applicant.ranking, other_id) else return true
+  (rank, draw.workshop_ticket(seed, applicant.id, id), id)
+    < (other_rank, draw.workshop_ticket(seed, applicant.id, other_id), other_id)
+}
+
+// The workshop's preference once its ties are broken, in the same way.
+pub spec fn workshop_prefers(workshop: Workshop, id: Int, other: Int, seed: u64) -> Bool {
+  rank = rank_in(workshop.ranking, id) else return false
+  other_rank = rank_in(workshop.ranking, other) else return true
+  (rank, draw.applicant_ticket(seed, id), id)
+    < (other_rank, draw.applicant_ticket(seed, other), other)
+}
+
+// Like `would_take`, but also over someone that the applicant ties with and beats in the draw.
+pub spec fn would_take_after_draw(
+  workshop: Workshop,
+  applicant: Int,
+  placements: [Placement],
+  seed: u64,
+) -> Bool {
+  rank_in(workshop.ranking, applicant) is not none
+    and (seats_taken(workshop.id, placements) < workshop.openings or any other in placements {
+      other.workshop == workshop.id and workshop_prefers(workshop, applicant, other.applicant, seed)
+    })
+}
+
+// The draw settles both sides' ties: the placements are stable even if winning it counts as being
+// preferred.
+pub spec fn is_stable_after_draw(
+  applicants: [Applicant],
+  workshops: [Workshop],
+  placements: [Placement],
+  seed: u64,
+) -> Bool {
+  every applicant in applicants {
+    every placement in placements {
+      every workshop in workshops {
+        if placement.applicant == applicant.id
+            and applicant_prefers(applicant, workshop.id, placement.workshop, seed) {
+          not would_take_after_draw(workshop, applicant.id, placements, seed)
+        }
+      }
+    }
+  }
+}
+
 // There's exactly one placement for each applicant, in order of ID.
 pub spec fn covers_everyone(applicants: [Applicant], placements: [Placement]) -> Bool {
   placements.size == applicants.size

@@ -26,16 +26,22 @@ spec fn is_proposal_of(
     and proposal.standing.ticket == draw.applicant_ticket(seed, applicant.id)
 }
 
-// The rank that the applicant gave the workshop that they're proposing to.
-spec fn own_rank(proposal: Proposal, applicant: Applicant, workshops: [Workshop]) -> Int {
-  workshop = workshops.get(proposal.workshop) else return 0
-  rank_in(applicant.ranking, workshop.id) else 0
-}
+spec fn is_best_first(
+  proposals: [Proposal],
+  applicant: Applicant,
+  workshops: [Workshop],
+  seed: u64,
+) -> Bool {
+  require every proposal in proposals { proposal.workshop < workshops.size }
 
-spec fn is_best_first(proposals: [Proposal], applicant: Applicant, workshops: [Workshop]) -> Bool {
   every j in 0..proposals.size {
     every i in 0..j {
-      own_rank(proposals[i], applicant, workshops) <= own_rank(proposals[j], applicant, workshops)
+      applicant_prefers(
+        applicant,
+        workshops[proposals[i].workshop].id,
+        workshops[proposals[j].workshop].id,
+        seed,
+      )
     }
   }
 }
@@ -47,7 +53,7 @@ spec fn are_proposals_of(
   seed: u64,
 ) -> Bool {
   (every proposal in proposals { is_proposal_of(proposal, applicant, workshops, seed) })
-    and is_best_first(proposals, applicant, workshops)
+    and is_best_first(proposals, applicant, workshops, seed)
     and every position, workshop in workshops {
       if rank_in(applicant.ranking, workshop.id) is not none
           and rank_in(workshop.ranking, applicant.id) is not none {
@@ -80,7 +86,9 @@ spec data Run {
 }
 
 spec fn Run.is_finished(self) -> Bool {
-  @applicants.all_distinct(applicant => applicant.id)
+  (every j in 0..@applicants.size {
+    every i in 0..j { @applicants[i].id < @applicants[j].id }
+  })
     and @workshops.all_distinct(workshop => workshop.id)
     and @proposals.size == @applicants.size
     and @placements.size == @applicants.size
@@ -183,6 +191,58 @@ proof fn keeps_the_rules(run: Run) {
     }
   } by {
     higher_choice_turned_away(run, at, position)
+  }
+}
+
+// Like `higher_choice_turned_away`, with ties broken. Positions are in order of ID, so they settle
+// equal tickets as the IDs would.
+proof fn drawn_choice_turned_away(run: Run, at: Int, position: Int) {
+  spec applicant = run.applicants[at]
+  spec workshop = run.workshops[position]
+
+  require run.is_finished(), 0 <= at < run.applicants.size, 0 <= position < run.workshops.size
+  require applicant_prefers(applicant, workshop.id, run.placements[at].workshop, run.seed)
+
+  claim not rules.would_take_after_draw(workshop, applicant.id, run.placements, run.seed)
+
+  seats_are_the_placed(run, position)
+  if run.proposals[at].find_where(proposal => proposal.workshop == position) is some(tried) {
+    prove tried < run.matched.refusals[at]
+    standing = run.proposals[at][tried].standing
+    prove matching.is_closed_to(run.matched.seats[position], workshop.openings, standing, at)
+    prove every seat in run.matched.seats[position] {
+      is_seat_of(seat, run.applicants[seat.applicant].id, workshop, run.seed)
+    }
+
+    prove every seat in run.matched.seats[position] {
+      not rules.workshop_prefers(
+        workshop,
+        applicant.id,
+        run.applicants[seat.applicant].id,
+        run.seed,
+      )
+    }
+
+    prove every other, placement in run.placements {
+      if placement.workshop == workshop.id {
+        any seat in run.matched.seats[position] { seat.applicant == other }
+      }
+    }
+  }
+}
+
+proof fn follows_the_draw(run: Run) {
+  require run.is_finished()
+  claim rules.is_stable_after_draw(run.applicants, run.workshops, run.placements, run.seed)
+
+  prove every at, applicant in run.applicants {
+    every position, workshop in run.workshops {
+      if applicant_prefers(applicant, workshop.id, run.placements[at].workshop, run.seed) {
+        not rules.would_take_after_draw(workshop, applicant.id, run.placements, run.seed)
+      }
+    }
+  } by {
+    drawn_choice_turned_away(run, at, position)
   }
 }
 
