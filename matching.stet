@@ -1,6 +1,8 @@
 // Deferred acceptance, with applicants proposing. Here applicants and workshops are positions in
 // lists, and not IDs.
 
+part proofs/matching
+
 // How a workshop sees an applicant. Lower is better, and the ticket only matters between equal
 // ranks.
 pub data Standing { rank: Int, ticket: u64 }
@@ -30,6 +32,7 @@ pub fn deferred_acceptance(proposals: [List<Proposal>], openings: [Int]) -> Matc
   proved require is_market(proposals, openings)
   claim result.is_sound(proposals, openings)
   claim every applicant in 0..proposals.size { result.is_settled(proposals, applicant) }
+  claim are_forced(result.refusals, proposals, openings)
   claim terminates
 
   var matching = Matching {
@@ -42,12 +45,14 @@ pub fn deferred_acceptance(proposals: [List<Proposal>], openings: [Int]) -> Matc
     // Everyone who has had a turn is seated or out of choices, so in the end everyone is.
     invariant every other in 0..newcomer { matching.is_settled(proposals, other) }
     invariant every other in newcomer..proposals.size { matching.workshop_of[other] is none }
+    invariant are_forced(matching.refusals, proposals, openings)
 
     // Whoever is turned down proposes next, until someone takes an empty seat or has nowhere to
     // try.
     var applicant: Size = newcomer
     while matching.refusals[applicant] < proposals[applicant].size {
       invariant matching.is_sound(proposals, openings)
+      invariant are_forced(matching.refusals, proposals, openings)
       invariant applicant <= newcomer and matching.workshop_of[applicant] is none
       invariant every other in 0..newcomer + 1 {
         other == applicant or matching.is_settled(proposals, other)
@@ -56,7 +61,9 @@ pub fn deferred_acceptance(proposals: [List<Proposal>], openings: [Int]) -> Matc
       invariant every other in newcomer + 1..proposals.size { matching.workshop_of[other] is none }
       decreases proposals.sum(list => list.size) - matching.refusals.sum()
 
+      spec before = matching.refusals
       applicant = matching.propose(applicant, proposals, openings) else break
+      proof refusal_is_forced(before, matching, applicant, proposals, openings)
     }
   }
 
@@ -83,6 +90,11 @@ fn Matching.propose(
       and (refused == applicant or (old @workshop_of)[refused] is not none)
       and @workshop_of[refused] is none
       and @refusals.sum() == (old @refusals).sum() + 1
+  }
+
+  claim match result {
+    some(refused) => has_one_more(old @refusals, @refusals, refused)
+    none => @refusals == old @refusals
   }
 
   claim result == applicant or @workshop_of[applicant] is not none
@@ -206,4 +218,77 @@ pub spec fn Matching.is_settled(self, proposals: [List<Proposal>], applicant: In
   require @refusals.size == proposals.size, @workshop_of.size == proposals.size
 
   @workshop_of[applicant] is not none or @refusals[applicant] == proposals[applicant].size
+}
+
+// The applicant has been refused once more, and nobody else has.
+spec fn has_one_more(before: [Size], after: [Size], refused: Int) -> Bool {
+  before.size == after.size and 0 <= refused < after.size and every applicant, count in after {
+    count == before[applicant] + if applicant == refused { 1 } else { 0 }
+  }
+}
+
+// Some other way to place the applicants.
+pub spec data Rival { workshop_of: [Int?] }
+
+// No workshop is over its openings, and nobody is left wanting one that would take them over
+// someone it got. Every stable assignment is like this.
+pub spec fn Rival.is_fair(self, proposals: [List<Proposal>], openings: [Int]) -> Bool {
+  @workshop_of.size == proposals.size
+    and (every workshop, count in openings { @workshop_of.count(got => got == workshop) <= count })
+    and every applicant, list in proposals {
+      every at, proposal in list {
+        if @leaves_wanting(proposals, applicant, at) {
+          not @takes_over(proposals, proposal.workshop, proposal.standing, applicant)
+        }
+      }
+    }
+}
+
+// The applicant gets neither this proposal nor one that they'd make before it.
+pub spec fn Rival.leaves_wanting(
+  self,
+  proposals: [List<Proposal>],
+  applicant: Int,
+  at: Int,
+) -> Bool {
+  require 0 <= applicant < proposals.size == @workshop_of.size, at < proposals[applicant].size
+
+  every earlier in 0..at + 1 {
+    @workshop_of[applicant] != proposals[applicant][earlier].workshop
+  }
+}
+
+// The workshop would take this applicant over someone that it got.
+pub spec fn Rival.takes_over(
+  self,
+  proposals: [List<Proposal>],
+  workshop: Int,
+  standing: Standing,
+  applicant: Int,
+) -> Bool {
+  require proposals.size == @workshop_of.size
+
+  any other, list in proposals {
+    @workshop_of[other] == workshop and any held in list {
+      held.workshop == workshop and beats(standing, applicant, held.standing, other)
+    }
+  }
+}
+
+// Nobody is placed by a proposal that has been refused.
+pub spec fn Rival.avoids(self, refusals: [Size], proposals: [List<Proposal>]) -> Bool {
+  @workshop_of.size == proposals.size == refusals.size and every applicant, list in proposals {
+    every at, proposal in list {
+      if at < refusals[applicant] { @workshop_of[applicant] != proposal.workshop }
+    }
+  }
+}
+
+// No fair assignment could have granted any of the refused proposals.
+pub spec fn are_forced(refusals: [Size], proposals: [List<Proposal>], openings: [Int]) -> Bool {
+  opaque
+
+  every rival: Rival {
+    if rival.is_fair(proposals, openings) { rival.avoids(refusals, proposals) }
+  }
 }

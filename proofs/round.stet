@@ -147,6 +147,35 @@ proof fn seats_are_the_placed(run: Run, position: Int) {
   }
 }
 
+// An applicant's seat is from the first of their proposals that wasn't refused.
+proof fn stops_at_own_place(run: Run, at: Int) {
+  require run.is_finished(), 0 <= at < run.applicants.size
+  claim run.matched.refusals[at] <= run.proposals[at].size
+  claim match run.proposals[at].get(run.matched.refusals[at]) {
+    some(held) => run.placements[at].workshop == run.workshops[held.workshop].id
+    none => run.placements[at].workshop is none
+  }
+}
+
+// So any proposal that they prefer to their place came earlier, and was refused.
+proof fn was_refused(run: Run, at: Int, tried: Int) {
+  spec applicant = run.applicants[at]
+  spec list = run.proposals[at]
+
+  require run.is_finished(), 0 <= at < run.applicants.size, 0 <= tried < list.size
+  require applicant_prefers(
+    applicant,
+    run.workshops[list[tried].workshop].id,
+    run.placements[at].workshop,
+    run.seed,
+  )
+
+  claim tried < run.matched.refusals[at]
+
+  stops_at_own_place(run, at)
+  prove is_best_first(list, applicant, run.workshops, run.seed)
+}
+
 // An applicant proposed to each workshop that they prefer and that listed them, and was refused.
 proof fn higher_choice_turned_away(run: Run, at: Int, position: Int) {
   require run.is_finished(), 0 <= at < run.applicants.size, 0 <= position < run.workshops.size
@@ -163,7 +192,7 @@ proof fn higher_choice_turned_away(run: Run, at: Int, position: Int) {
   )
 
   if run.proposals[at].find_where(proposal => proposal.workshop == position) is some(tried) {
-    prove tried < run.matched.refusals[at]
+    was_refused(run, at, tried)
   }
 }
 
@@ -207,7 +236,7 @@ proof fn drawn_choice_turned_away(run: Run, at: Int, position: Int) {
 
   seats_are_the_placed(run, position)
   if run.proposals[at].find_where(proposal => proposal.workshop == position) is some(tried) {
-    prove tried < run.matched.refusals[at]
+    was_refused(run, at, tried)
     standing = run.proposals[at][tried].standing
     prove matching.is_closed_to(run.matched.seats[position], workshop.openings, standing, at)
     prove every seat in run.matched.seats[position] {
