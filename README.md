@@ -100,6 +100,8 @@ For every call that returns ([placements.stet](placements.stet), [rules.stet](ru
   someone it got.
 - That's still so when a tie on either side counts as a preference for the lower ticket, or for the
   lower ID if the tickets are equal. So the draw settles applicants' own ties as well as workshops'.
+- Once the draw has broken the ties, each applicant gets the best place that any stable assignment
+  gives them.
 - Every applicant appears exactly once, and is placed only if both sides listed each other.
 - No workshop gets more apprentices than it asked for, and the unfilled seats are exactly right.
 - Each applicant hears about every higher choice, once, and about no other workshop. The best comes
@@ -114,8 +116,6 @@ For every call that returns ([placements.stet](placements.stet), [rules.stet](ru
 It's also proved that a call never loops forever.
 
 ## What's only tested
-- Each applicant gets the best place that any stable assignment gives them, once the draw has broken
-  the ties. That's compared with a search of every assignment on 3,000 small rounds.
 - The tickets are the hashes described above, and a low ID wins a tie no more often than a high one.
 - The order of the lines within a ranking makes no difference.
 - The wording of the four explanations and the seven errors.

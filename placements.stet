@@ -18,6 +18,10 @@ export fn place(applicants: [Applicant], workshops: [Workshop], seed: u64) -> Ou
     rules.is_stable_after_draw(applicants, workshops, result.placements, seed)
   }
 
+  claim if succeeds {
+    rules.is_best_for_applicants(applicants, workshops, result.placements, seed)
+  }
+
   claim if succeeds { rules.covers_everyone(applicants, result.placements) }
   claim if succeeds { rules.is_mutual(applicants, workshops, result.placements) }
   claim if succeeds { rules.is_within_openings(workshops, result.placements) }
@@ -36,5 +40,9 @@ export fn place(applicants: [Applicant], workshops: [Workshop], seed: u64) -> Ou
   sorted_applicants = rankings.applicants_by_id(applicants)
   sorted_workshops = rankings.workshops_by_id(workshops)
   proof rankings.stays_valid(applicants, workshops, sorted_applicants, sorted_workshops)
-  round.decide(sorted_applicants, sorted_workshops, seed)
+  decided = round.decide(sorted_applicants, sorted_workshops, seed)
+  spec sorted = rules.Listing { applicants: sorted_applicants, workshops: sorted_workshops }
+  spec given = rules.Listing { applicants, workshops }
+  proof rules.stays_best_in_any_order(sorted, given, decided.placements, seed)
+  decided
 }

@@ -1,9 +1,9 @@
 // Turns rankings into proposals, and the matching that they lead to into an outcome.
 
-part proofs/round
+part proofs/best_place, proofs/round
 
 import ./draw
-import ./matching { Matching, Proposal, Seat, Standing, deferred_acceptance }
+import ./matching { Matching, Proposal, Rival, Seat, Standing, deferred_acceptance }
 import ./outcome { Miss, Outcome, Placement, Reason, Vacancy, explain }
 import ./rankings { Applicant, Choice, Workshop }
 import ./rules { applicant_prefers, prefers, rank_in, seats_taken }
@@ -24,6 +24,7 @@ pub fn decide(applicants: [Applicant], workshops: [Workshop], seed: u64) -> Outc
   claim rules.is_within_openings(workshops, result.placements)
   claim rules.is_stable(applicants, workshops, result.placements)
   claim rules.is_stable_after_draw(applicants, workshops, result.placements, seed)
+  claim rules.is_best_for_applicants(applicants, workshops, result.placements, seed)
   claim rules.reports_vacancies(workshops, result.placements, result.vacancies)
   claim rules.explains_higher_choices(applicants, result.placements)
   claim rules.lists_misses_in_order(applicants, result.placements)
@@ -61,6 +62,7 @@ pub fn decide(applicants: [Applicant], workshops: [Workshop], seed: u64) -> Outc
   spec run = Run { applicants, workshops, seed, proposals, matched, placements }
   proof keeps_the_rules(run)
   proof follows_the_draw(run)
+  proof gives_the_best_places(run)
   proof explains_every_miss(run)
   Outcome { placements, vacancies: vacancies_of(workshops, matched) }
 }

@@ -1,6 +1,8 @@
 // What an outcome has to be like, in terms of the IDs and rankings that the caller handed in.
 // Only claims use this, and it knows nothing of how the outcome was found.
 
+part proofs/alike
+
 import ./draw
 import ./outcome { Miss, Placement, Reason, Vacancy, explain }
 import ./rankings { Applicant, Choice, Workshop }
@@ -135,6 +137,55 @@ pub spec fn is_mutual(
 // No workshop gets more apprentices than it asked for.
 pub spec fn is_within_openings(workshops: [Workshop], placements: [Placement]) -> Bool {
   every workshop in workshops { seats_taken(workshop.id, placements) <= workshop.openings }
+}
+
+// The round could end with these placements, if it didn't matter which side proposes.
+pub spec fn is_allowed(
+  applicants: [Applicant],
+  workshops: [Workshop],
+  placements: [Placement],
+  seed: u64,
+) -> Bool {
+  covers_everyone(applicants, placements)
+    and is_mutual(applicants, workshops, placements)
+    and is_within_openings(workshops, placements)
+    and is_stable_after_draw(applicants, workshops, placements, seed)
+}
+
+// No applicant prefers their place in `others` to their place in `placements`.
+pub spec fn is_no_better(
+  applicants: [Applicant],
+  others: [Placement],
+  placements: [Placement],
+  seed: u64,
+) -> Bool {
+  every applicant in applicants {
+    every other in others {
+      every placement in placements {
+        if other.applicant == applicant.id
+            and placement.applicant == applicant.id
+            and other.workshop is some(id) {
+          not applicant_prefers(applicant, id, placement.workshop, seed)
+        }
+      }
+    }
+  }
+}
+
+// Each applicant gets the best place that any stable placements give them, once ties are broken.
+pub spec fn is_best_for_applicants(
+  applicants: [Applicant],
+  workshops: [Workshop],
+  placements: [Placement],
+  seed: u64,
+) -> Bool {
+  opaque
+
+  every others: List<Placement> {
+    if is_allowed(applicants, workshops, others, seed) {
+      is_no_better(applicants, others, placements, seed)
+    }
+  }
 }
 
 // Each workshop with seats left is listed once, in order of ID, with the right number.

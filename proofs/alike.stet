@@ -1,0 +1,88 @@
+// The rules go by IDs, ranks and openings, so they can't tell two listings of one round apart.
+
+part of rules
+
+spec fn rank_alike(one: [Choice], other: [Choice]) -> Bool {
+  every id: Int { rank_in(one, id) == rank_in(other, id) }
+}
+
+spec fn has_applicants_like(ones: [Applicant], others: [Applicant]) -> Bool {
+  every one in ones {
+    any other in others {
+      one.id == other.id and rank_alike(one.ranking, other.ranking)
+    }
+  }
+}
+
+spec fn has_workshops_like(ones: [Workshop], others: [Workshop]) -> Bool {
+  every one in ones {
+    any other in others {
+      one.id == other.id
+        and one.openings == other.openings
+        and rank_alike(one.ranking, other.ranking)
+    }
+  }
+}
+
+// One way to list a round.
+pub spec data Listing { applicants: [Applicant], workshops: [Workshop] }
+
+pub spec fn are_alike(one: Listing, other: Listing) -> Bool {
+  one.applicants.size == other.applicants.size
+    and has_applicants_like(one.applicants, other.applicants)
+    and has_applicants_like(other.applicants, one.applicants)
+    and has_workshops_like(one.workshops, other.workshops)
+    and has_workshops_like(other.workshops, one.workshops)
+}
+
+proof fn stays_allowed(one: Listing, other: Listing, placements: [Placement], seed: u64) {
+  require are_alike(one, other), is_allowed(one.applicants, one.workshops, placements, seed)
+  claim covers_everyone(other.applicants, placements)
+  claim is_mutual(other.applicants, other.workshops, placements)
+  claim is_within_openings(other.workshops, placements)
+  claim is_stable_after_draw(other.applicants, other.workshops, placements, seed)
+}
+
+proof fn stays_no_better(
+  ones: [Applicant],
+  others: [Applicant],
+  rival: [Placement],
+  placements: [Placement],
+  seed: u64,
+) {
+  require has_applicants_like(others, ones), is_no_better(ones, rival, placements, seed)
+  claim is_no_better(others, rival, placements, seed)
+}
+
+proof fn stays_best(one: Listing, other: Listing, placements: [Placement], seed: u64) {
+  require are_alike(one, other),
+    is_best_for_applicants(one.applicants, one.workshops, placements, seed)
+  claim is_best_for_applicants(other.applicants, other.workshops, placements, seed)
+
+  prove every rival: List<Placement> {
+    if is_allowed(other.applicants, other.workshops, rival, seed) {
+      is_no_better(other.applicants, rival, placements, seed)
+    }
+  } by {
+    stays_allowed(other, one, rival, seed)
+    prove is_allowed(one.applicants, one.workshops, rival, seed)
+    prove is_no_better(one.applicants, rival, placements, seed)
+    stays_no_better(one.applicants, other.applicants, rival, placements, seed)
+  }
+}
+
+pub proof fn stays_best_in_any_order(
+  one: Listing,
+  other: Listing,
+  placements: [Placement],
+  seed: u64,
+) {
+  require is_permutation(other.applicants, one.applicants),
+    is_permutation(other.workshops, one.workshops)
+  require is_best_for_applicants(one.applicants, one.workshops, placements, seed)
+  claim is_best_for_applicants(other.applicants, other.workshops, placements, seed)
+
+  permutation_has_same_items(other.applicants, one.applicants)
+  permutation_has_same_items(other.workshops, one.workshops)
+  stays_best(one, other, placements, seed)
+}

@@ -1,0 +1,205 @@
+// Why no stable placements are better for an applicant. The matching proves that of positions, so
+// this turns other placements into one of its rivals.
+
+part of round
+
+spec fn Run.rival_of(self, others: [Placement]) -> Rival {
+  Rival { workshop_of: others.map(other => @position_of(other.workshop)) }
+}
+
+spec fn Run.position_of(self, id: Int?) -> Int? {
+  opaque
+
+  claim if result is some(at) { 0 <= at < @workshops.size and @workshops[at].id == id }
+  claim if result is none {
+    every workshop in @workshops { workshop.id != id }
+  }
+
+  @workshops.find_where(workshop => workshop.id == id)
+}
+
+// The rival has the positions of the workshops that these placements name.
+spec fn Run.stands_for(self, rival: Rival, others: [Placement]) -> Bool {
+  others.size == @applicants.size == rival.workshop_of.size and every at, other in others {
+    other.applicant == @applicants[at].id and every position, workshop in @workshops {
+      (rival.workshop_of[at] == position) == (other.workshop == workshop.id)
+    }
+  }
+}
+
+// Both lists are in order of ID, and neither has anyone that the other lacks.
+proof fn placements_line_up(applicants: [Applicant], placements: [Placement]) {
+  require applicants.strictly_sorted((a, b) => a.id < b.id)
+  require rules.covers_everyone(applicants, placements)
+  claim every at, placement in placements { placement.applicant == applicants[at].id }
+
+  ids = applicants.map(applicant => applicant.id)
+  placed = placements.map(placement => placement.applicant)
+  pigeonhole(ids, id => id, placed)
+  same_members_sorted(ids, placed, (a, b) => a < b)
+}
+
+// If the rival gives an applicant none of their proposals up to this one, they prefer this one.
+proof fn wanting_is_preferring(run: Run, rival: Rival, others: [Placement], at: Int, tried: Int) {
+  spec applicant = run.applicants[at]
+  spec list = run.proposals[at]
+
+  require run.is_finished(), 0 <= at < run.applicants.size, 0 <= tried < list.size
+  require run.stands_for(rival, others), rules.is_mutual(run.applicants, run.workshops, others)
+  require rival.leaves_wanting(run.proposals, at, tried)
+
+  claim applicant_prefers(
+    applicant,
+    run.workshops[list[tried].workshop].id,
+    others[at].workshop,
+    run.seed,
+  )
+
+  prove are_proposals_of(list, applicant, run.workshops, run.seed)
+  if run.position_of(others[at].workshop) is some(position) {
+    was_proposed_to(run, others, at, position)
+    if list.find_where(proposal => proposal.workshop == position) is some(held) {
+      prove tried < held
+    }
+  }
+}
+
+// Mutual placements put an applicant only at a workshop that they have a proposal for.
+proof fn was_proposed_to(run: Run, others: [Placement], at: Int, position: Int) {
+  require run.is_finished(), 0 <= at < run.applicants.size == others.size
+  require 0 <= position < run.workshops.size, rules.is_mutual(run.applicants, run.workshops, others)
+  require others[at].applicant == run.applicants[at].id
+  require others[at].workshop == run.workshops[position].id
+  claim any proposal in run.proposals[at] { proposal.workshop == position }
+
+  prove rank_in(run.applicants[at].ranking, run.workshops[position].id) is not none
+  prove rank_in(run.workshops[position].ranking, run.applicants[at].id) is not none
+}
+
+// Standings and positions order two applicants as the workshop's ranking and the draw do.
+proof fn beating_is_being_preferred(
+  run: Run,
+  at: Int,
+  proposal: Proposal,
+  other: Int,
+  held: Proposal,
+) {
+  require run.is_finished(), 0 <= at < run.applicants.size, 0 <= other < run.applicants.size
+  require is_proposal_of(proposal, run.applicants[at], run.workshops, run.seed)
+  require is_proposal_of(held, run.applicants[other], run.workshops, run.seed)
+  require held.workshop == proposal.workshop
+  claim matching.beats(proposal.standing, at, held.standing, other) == rules.workshop_prefers(
+    run.workshops[held.workshop],
+    run.applicants[at].id,
+    run.applicants[other].id,
+    run.seed,
+  )
+}
+
+proof fn rival_turns_away(run: Run, rival: Rival, others: [Placement], at: Int, tried: Int) {
+  spec proposal = run.proposals[at][tried]
+
+  require run.is_finished(), 0 <= at < run.applicants.size, 0 <= tried < run.proposals[at].size
+  require run.stands_for(rival, others),
+    rules.is_allowed(run.applicants, run.workshops, others, run.seed)
+  require rival.leaves_wanting(run.proposals, at, tried)
+
+  claim not rival.takes_over(run.proposals, proposal.workshop, proposal.standing, at)
+
+  wanting_is_preferring(run, rival, others, at, tried)
+  workshop = run.workshops[proposal.workshop]
+  prove not rules.would_take_after_draw(workshop, run.applicants[at].id, others, run.seed)
+  prove every other, list in run.proposals {
+    every held in list {
+      if rival.workshop_of[other] == proposal.workshop and held.workshop == proposal.workshop {
+        not matching.beats(proposal.standing, at, held.standing, other)
+      }
+    }
+  } by {
+    beating_is_being_preferred(run, at, proposal, other, held)
+    prove others[other].workshop == workshop.id
+  }
+}
+
+proof fn rival_is_fair(run: Run, rival: Rival, others: [Placement]) {
+  require run.is_finished(), run.stands_for(rival, others)
+  require rules.is_allowed(run.applicants, run.workshops, others, run.seed)
+  claim rival.is_fair(run.proposals, run.workshops.map(workshop => workshop.openings))
+
+  prove every position, workshop in run.workshops {
+    rival.workshop_of.count(got => got == position) == seats_taken(workshop.id, others)
+  }
+
+  prove every at, list in run.proposals {
+    every tried, proposal in list {
+      if rival.leaves_wanting(run.proposals, at, tried) {
+        not rival.takes_over(run.proposals, proposal.workshop, proposal.standing, at)
+      }
+    }
+  } by {
+    rival_turns_away(run, rival, others, at, tried)
+  }
+}
+
+// A better place would be one that refused the applicant, and a fair rival avoids those.
+proof fn rival_is_no_better(run: Run, rival: Rival, others: [Placement], at: Int) {
+  require run.is_finished(), 0 <= at < run.applicants.size, run.stands_for(rival, others)
+  require rules.is_mutual(run.applicants, run.workshops, others)
+  require rival.avoids(run.matched.refusals, run.proposals)
+  claim if others[at].workshop is some(id) {
+    not applicant_prefers(run.applicants[at], id, run.placements[at].workshop, run.seed)
+  }
+
+  if run.position_of(others[at].workshop) is some(position) {
+    was_proposed_to(run, others, at, position)
+    if run.proposals[at].find_where(proposal => proposal.workshop == position) is some(tried) {
+      prove tried >= run.matched.refusals[at]
+      if applicant_prefers(
+        run.applicants[at],
+        run.workshops[position].id,
+        run.placements[at].workshop,
+        run.seed,
+      ) {
+        was_refused(run, at, tried)
+      }
+    }
+  }
+}
+
+proof fn others_are_no_better(run: Run, others: [Placement]) {
+  spec openings = run.workshops.map(workshop => workshop.openings)
+
+  require run.is_finished(), matching.are_forced(run.matched.refusals, run.proposals, openings)
+  require rules.is_allowed(run.applicants, run.workshops, others, run.seed)
+
+  claim rules.is_no_better(run.applicants, others, run.placements, run.seed)
+
+  rival = run.rival_of(others)
+  placements_line_up(run.applicants, others)
+  prove run.stands_for(rival, others)
+  rival_is_fair(run, rival, others)
+  prove rival.avoids(run.matched.refusals, run.proposals)
+  prove every at, other in others {
+    if other.workshop is some(id) {
+      not applicant_prefers(run.applicants[at], id, run.placements[at].workshop, run.seed)
+    }
+  } by {
+    rival_is_no_better(run, rival, others, at)
+  }
+}
+
+proof fn gives_the_best_places(run: Run) {
+  spec openings = run.workshops.map(workshop => workshop.openings)
+
+  require run.is_finished(), matching.are_forced(run.matched.refusals, run.proposals, openings)
+
+  claim rules.is_best_for_applicants(run.applicants, run.workshops, run.placements, run.seed)
+
+  prove every others: List<Placement> {
+    if rules.is_allowed(run.applicants, run.workshops, others, run.seed) {
+      rules.is_no_better(run.applicants, others, run.placements, run.seed)
+    }
+  } by {
+    others_are_no_better(run, others)
+  }
+}
