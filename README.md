@@ -108,6 +108,8 @@ For every call that returns ([placements.stet](placements.stet), [rules.stet](ru
   first, and tied ones come in order of ID.
 - Each reason is true, and its sentence depends only on the reason. If it's a lost draw, nobody of
   the same rank got in with a higher ticket.
+- Only one outcome keeps all of the rules above. So a later version that keeps them, with the same
+  tickets and wording, gives the same outcome.
 - The same rankings and seed give the same outcome, in whatever order the applicants and workshops
   are listed.
 - A round is refused if it has one of the mistakes above, and only then. The error's kind and IDs

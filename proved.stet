@@ -1,7 +1,29 @@
-// Rules that compare two calls.
+// Rules that compare two outcomes.
 
+import ./outcome { Outcome }
 import ./placements { place }
 import ./rankings { Applicant, Workshop, applicants_by_id, is_valid, workshops_by_id }
+import ./rules { Listing, keeps_every_rule }
+
+// The rules leave no choice: an outcome that keeps them all is the one that `place` gives. So a
+// later version that keeps the rules, the tickets and the wording agrees with this one, however it
+// works.
+pub proof fn rules_allow_only_one_outcome(
+  applicants: [Applicant],
+  workshops: [Workshop],
+  seed: u64,
+  other: Outcome,
+) {
+  spec round = Listing { applicants, workshops }
+
+  require keeps_every_rule(round, other, seed)
+
+  claim if place(applicants, workshops, seed) returns one { one == other }
+
+  if place(applicants, workshops, seed) returns one {
+    rules.outcomes_agree(round, one, other, seed)
+  }
+}
 
 // The order in which applicants and workshops signed up makes no difference to the outcome.
 pub proof fn sign_up_order_is_ignored(

@@ -1,10 +1,10 @@
 // What an outcome has to be like, in terms of the IDs and rankings that the caller handed in.
 // Only claims use this, and it knows nothing of how the outcome was found.
 
-part proofs/alike
+part proofs/alike, proofs/unique
 
 import ./draw
-import ./outcome { Miss, Placement, Reason, Vacancy, explain }
+import ./outcome { Miss, Outcome, Placement, Reason, Vacancy, explain }
 import ./rankings { Applicant, Choice, Workshop }
 
 // The rank that a ranking gives an ID, or none if it isn't listed.
@@ -283,4 +283,21 @@ pub spec fn is_true(
         }
       }
   }
+}
+
+// One way to list a round.
+pub spec data Listing { applicants: [Applicant], workshops: [Workshop] }
+
+pub spec fn is_explained(round: Listing, placements: [Placement], seed: u64) -> Bool {
+  explains_higher_choices(round.applicants, placements)
+    and lists_misses_in_order(round.applicants, placements)
+    and gives_true_reasons(round.workshops, placements, seed)
+}
+
+// All that `place` claims of an outcome. `is_stable` follows from `is_stable_after_draw`.
+pub spec fn keeps_every_rule(round: Listing, outcome: Outcome, seed: u64) -> Bool {
+  is_allowed(round.applicants, round.workshops, outcome.placements, seed)
+    and is_best_for_applicants(round.applicants, round.workshops, outcome.placements, seed)
+    and is_explained(round, outcome.placements, seed)
+    and reports_vacancies(round.workshops, outcome.placements, outcome.vacancies)
 }

@@ -24,9 +24,6 @@ spec fn has_workshops_like(ones: [Workshop], others: [Workshop]) -> Bool {
   }
 }
 
-// One way to list a round.
-pub spec data Listing { applicants: [Applicant], workshops: [Workshop] }
-
 pub spec fn are_alike(one: Listing, other: Listing) -> Bool {
   one.applicants.size == other.applicants.size
     and has_applicants_like(one.applicants, other.applicants)

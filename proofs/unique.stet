@@ -1,0 +1,190 @@
+// Why only one outcome keeps all of the rules: they fix the places, and the places fix the rest.
+
+part of rules
+
+spec fn have_same_places(ones: [Placement], others: [Placement]) -> Bool {
+  ones.size == others.size and every at, one in ones {
+    one.applicant == others[at].applicant and one.workshop == others[at].workshop
+  }
+}
+
+// There are as many placements as applicants, so none is left over for a stranger.
+proof fn places_only_applicants(applicants: [Applicant], placements: [Placement]) {
+  require applicants.all_distinct(applicant => applicant.id),
+    covers_everyone(applicants, placements)
+  claim every placement in placements {
+    any applicant in applicants { applicant.id == placement.applicant }
+  }
+
+  pigeonhole(
+    applicants,
+    applicant => applicant.id,
+    placements.map(placement => placement.applicant),
+  )
+}
+
+proof fn applicants_agree(applicants: [Applicant], ones: [Placement], others: [Placement]) {
+  require applicants.all_distinct(applicant => applicant.id)
+  require covers_everyone(applicants, ones), covers_everyone(applicants, others)
+  claim every at, one in ones { one.applicant == others[at].applicant }
+
+  places_only_applicants(applicants, ones)
+  places_only_applicants(applicants, others)
+  same_members_sorted(
+    ones.map(one => one.applicant),
+    others.map(other => other.applicant),
+    (a, b) => a < b,
+  )
+}
+
+// Neither place is better than the other, and the draw leaves no ties.
+proof fn place_agrees(round: Listing, ones: [Placement], others: [Placement], at: Int, seed: u64) {
+  require round.applicants.all_distinct(applicant => applicant.id)
+  require 0 <= at < ones.size == others.size, ones[at].applicant == others[at].applicant
+  require is_mutual(round.applicants, round.workshops, ones),
+    is_mutual(round.applicants, round.workshops, others)
+  require is_no_better(round.applicants, ones, others, seed),
+    is_no_better(round.applicants, others, ones, seed)
+  claim ones[at].workshop == others[at].workshop
+
+  if round.applicants.first_where(applicant => applicant.id == ones[at].applicant)
+      is some(applicant) {
+    prove if ones[at].workshop is some(id) {
+      rank_in(applicant.ranking, id) is not none
+        and not applicant_prefers(applicant, id, others[at].workshop, seed)
+    }
+
+    prove if others[at].workshop is some(id) {
+      rank_in(applicant.ranking, id) is not none
+        and not applicant_prefers(applicant, id, ones[at].workshop, seed)
+    }
+  }
+}
+
+proof fn none_beats_the_best(
+  round: Listing,
+  others: List<Placement>,
+  best: [Placement],
+  seed: u64,
+) {
+  require is_allowed(round.applicants, round.workshops, others, seed)
+  require is_best_for_applicants(round.applicants, round.workshops, best, seed)
+  claim is_no_better(round.applicants, others, best, seed)
+
+  unfold is_best_for_applicants(round.applicants, round.workshops, best, seed)
+}
+
+proof fn places_agree(round: Listing, ones: List<Placement>, others: List<Placement>, seed: u64) {
+  require round.applicants.all_distinct(applicant => applicant.id)
+  require is_allowed(round.applicants, round.workshops, ones, seed)
+  require is_allowed(round.applicants, round.workshops, others, seed)
+  require is_best_for_applicants(round.applicants, round.workshops, ones, seed)
+  require is_best_for_applicants(round.applicants, round.workshops, others, seed)
+  claim have_same_places(ones, others)
+
+  applicants_agree(round.applicants, ones, others)
+  none_beats_the_best(round, ones, others, seed)
+  none_beats_the_best(round, others, ones, seed)
+  prove every at, one in ones { one.workshop == others[at].workshop } by {
+    place_agrees(round, ones, others, at, seed)
+  }
+}
+
+spec fn comes_before(ranking: [Choice], id: Int, other: Int) -> Bool {
+  prefers(ranking, id, other) or (rank_in(ranking, id) == rank_in(ranking, other) and id < other)
+}
+
+proof fn missed_workshops_agree(ranking: [Choice], got: Int?, ones: [Miss], others: [Miss]) {
+  require every id: Int {
+    prefers(ranking, id, got) == any miss in ones { miss.workshop == id }
+  }
+
+  require every id: Int {
+    prefers(ranking, id, got) == any miss in others { miss.workshop == id }
+  }
+
+  require are_in_order(ones, ranking), are_in_order(others, ranking)
+  claim ones.size == others.size and every at, one in ones { one.workshop == others[at].workshop }
+
+  prove every one in ones { prefers(ranking, one.workshop, got) }
+  prove every other in others { prefers(ranking, other.workshop, got) }
+
+  same_members_sorted(
+    ones.map(one => one.workshop),
+    others.map(other => other.workshop),
+    (a, b) => comes_before(ranking, a, b),
+  )
+}
+
+proof fn reason_agrees(
+  one: Reason,
+  other: Reason,
+  applicant: Int,
+  workshop: Workshop,
+  ones: [Placement],
+  others: [Placement],
+  seed: u64,
+) {
+  require have_same_places(ones, others)
+  require is_true(one, applicant, workshop, ones, seed),
+    is_true(other, applicant, workshop, others, seed)
+  claim one == other
+}
+
+proof fn misses_agree(round: Listing, ones: [Placement], others: [Placement], at: Int, seed: u64) {
+  require rankings.is_valid(round.applicants, round.workshops),
+    covers_everyone(round.applicants, ones)
+  require have_same_places(ones, others), 0 <= at < ones.size
+  require is_explained(round, ones, seed), is_explained(round, others, seed)
+  claim ones[at].misses == others[at].misses
+
+  places_only_applicants(round.applicants, ones)
+  if round.applicants.first_where(applicant => applicant.id == ones[at].applicant)
+      is some(applicant) {
+    missed_workshops_agree(applicant.ranking, ones[at].workshop, ones[at].misses, others[at].misses)
+    prove every i, miss in ones[at].misses { miss == others[at].misses[i] } by {
+      prove prefers(applicant.ranking, miss.workshop, ones[at].workshop)
+      prove any workshop in round.workshops { workshop.id == miss.workshop }
+      if round.workshops.first_where(workshop => workshop.id == miss.workshop) is some(workshop) {
+        reason_agrees(
+          miss.reason,
+          others[at].misses[i].reason,
+          applicant.id,
+          workshop,
+          ones,
+          others,
+          seed,
+        )
+      }
+    }
+  }
+}
+
+proof fn vacancies_are_shared(workshops: [Workshop], one: Outcome, other: Outcome) {
+  require workshops.all_distinct(workshop => workshop.id)
+  require every id: Int {
+    seats_taken(id, one.placements) == seats_taken(id, other.placements)
+  }
+
+  require reports_vacancies(workshops, one.placements, one.vacancies)
+  require reports_vacancies(workshops, other.placements, other.vacancies)
+  claim every vacancy in one.vacancies { other.vacancies.has(vacancy) }
+}
+
+pub proof fn outcomes_agree(round: Listing, one: Outcome, other: Outcome, seed: u64) {
+  require rankings.is_valid(round.applicants, round.workshops)
+  require keeps_every_rule(round, one, seed), keeps_every_rule(round, other, seed)
+  claim one == other
+
+  places_agree(round, one.placements, other.placements, seed)
+  prove every at, placement in one.placements {
+    placement.misses == other.placements[at].misses
+  } by {
+    misses_agree(round, one.placements, other.placements, at, seed)
+  }
+
+  prove one.placements == other.placements
+  vacancies_are_shared(round.workshops, one, other)
+  vacancies_are_shared(round.workshops, other, one)
+  same_members_sorted(one.vacancies, other.vacancies, (a, b) => a.workshop < b.workshop)
+}
