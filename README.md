@@ -111,7 +111,7 @@ For every call that returns ([placements.stet](placements.stet), [rules.stet](ru
 - Only one outcome keeps all of the rules above. So a later version that keeps them, with the same
   tickets and wording, gives the same outcome.
 - The same rankings and seed give the same outcome, in whatever order the applicants and workshops
-  are listed.
+  are listed, and in whatever order the lines of each ranking are.
 - A round is refused if it has one of the mistakes above, and only then. The error's kind and IDs
   are those of a mistake that the round really has.
 
@@ -119,7 +119,6 @@ It's also proved that a call never loops forever.
 
 ## What's only tested
 - The tickets are the hashes described above, and a low ID wins a tie no more often than a high one.
-- The order of the lines within a ranking makes no difference.
 - The wording of the four explanations and the seven errors.
 - The generated Go, since the proofs are about the Stet source. Go tests check the placements and
   seats again, for up to 20,000 applicants.

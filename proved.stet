@@ -25,6 +25,31 @@ pub proof fn rules_allow_only_one_outcome(
   }
 }
 
+// The order of a ranking's lines makes no difference, even if the sign-ups are reordered with it.
+pub proof fn line_order_is_ignored(
+  applicants: [Applicant],
+  workshops: [Workshop],
+  other_applicants: [Applicant],
+  other_workshops: [Workshop],
+  seed: u64,
+) {
+  spec round = Listing { applicants, workshops }
+  spec reordered = Listing { applicants: other_applicants, workshops: other_workshops }
+
+  require rules.is_reordering(round, reordered), is_valid(applicants, workshops)
+
+  claim is_valid(other_applicants, other_workshops)
+  claim if place(applicants, workshops, seed) returns one {
+    if place(other_applicants, other_workshops, seed) returns other { one == other }
+  }
+
+  rules.reordering_is_alike(round, reordered)
+  if place(applicants, workshops, seed) returns one {
+    rules.still_keeps_every_rule(round, reordered, one, seed)
+    rules_allow_only_one_outcome(other_applicants, other_workshops, seed, one)
+  }
+}
+
 // The order in which applicants and workshops signed up makes no difference to the outcome.
 pub proof fn sign_up_order_is_ignored(
   applicants: [Applicant],

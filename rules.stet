@@ -288,6 +288,24 @@ pub spec fn is_true(
 // One way to list a round.
 pub spec data Listing { applicants: [Applicant], workshops: [Workshop] }
 
+// The same round, with the sign-ups and the lines of each ranking in any order.
+pub spec fn is_reordering(one: Listing, other: Listing) -> Bool {
+  one.applicants.size == other.applicants.size
+    and one.workshops.size == other.workshops.size
+    and (every applicant in one.applicants {
+      any same in other.applicants {
+        same.id == applicant.id and is_permutation(same.ranking, applicant.ranking)
+      }
+    })
+    and every workshop in one.workshops {
+      any same in other.workshops {
+        same.id == workshop.id
+          and same.openings == workshop.openings
+          and is_permutation(same.ranking, workshop.ranking)
+      }
+    }
+}
+
 pub spec fn is_explained(round: Listing, placements: [Placement], seed: u64) -> Bool {
   explains_higher_choices(round.applicants, placements)
     and lists_misses_in_order(round.applicants, placements)

@@ -83,3 +83,93 @@ pub proof fn stays_best_in_any_order(
   permutation_has_same_items(other.workshops, one.workshops)
   stays_best(one, other, placements, seed)
 }
+
+proof fn lines_rank_alike(one: [Choice], other: [Choice]) {
+  require is_permutation(other, one), one.all_distinct(choice => choice.id)
+  claim rank_alike(one, other), other.all_distinct(choice => choice.id)
+
+  permutation_distinct(other, one, choice => choice.id)
+  permutation_has_same_items(other, one)
+}
+
+proof fn applicants_are_alike(one: Listing, other: Listing) {
+  require is_reordering(one, other), rankings.is_valid(one.applicants, one.workshops)
+  claim other.applicants.all_distinct(applicant => applicant.id)
+  claim every same in other.applicants { same.ranking.all_distinct(choice => choice.id) }
+  claim has_applicants_like(one.applicants, other.applicants)
+  claim has_applicants_like(other.applicants, one.applicants)
+
+  pigeonhole(one.applicants, applicant => applicant.id, other.applicants.map(same => same.id))
+  prove other.applicants.all_distinct(applicant => applicant.id)
+  prove every applicant in one.applicants {
+    every same in other.applicants {
+      if same.id == applicant.id {
+        rank_alike(applicant.ranking, same.ranking)
+          and same.ranking.all_distinct(choice => choice.id)
+      }
+    }
+  } by {
+    lines_rank_alike(applicant.ranking, same.ranking)
+  }
+}
+
+proof fn workshops_are_alike(one: Listing, other: Listing) {
+  require is_reordering(one, other), rankings.is_valid(one.applicants, one.workshops)
+  claim other.workshops.all_distinct(workshop => workshop.id)
+  claim every same in other.workshops { same.ranking.all_distinct(choice => choice.id) }
+  claim has_workshops_like(one.workshops, other.workshops)
+  claim has_workshops_like(other.workshops, one.workshops)
+
+  pigeonhole(one.workshops, workshop => workshop.id, other.workshops.map(same => same.id))
+  prove other.workshops.all_distinct(workshop => workshop.id)
+  prove every workshop in one.workshops {
+    every same in other.workshops {
+      if same.id == workshop.id {
+        same.openings == workshop.openings
+          and rank_alike(workshop.ranking, same.ranking)
+          and same.ranking.all_distinct(choice => choice.id)
+      }
+    }
+  } by {
+    lines_rank_alike(workshop.ranking, same.ranking)
+  }
+}
+
+pub proof fn reordering_is_alike(one: Listing, other: Listing) {
+  require is_reordering(one, other), rankings.is_valid(one.applicants, one.workshops)
+  claim are_alike(one, other), rankings.is_valid(other.applicants, other.workshops)
+
+  applicants_are_alike(one, other)
+  workshops_are_alike(one, other)
+  prove every same in other.applicants {
+    every choice in same.ranking {
+      any workshop in one.workshops { workshop.id == choice.id }
+    }
+  } by {
+    prove rank_in(same.ranking, choice.id) is not none
+  }
+
+  prove every same in other.workshops {
+    every choice in same.ranking {
+      any applicant in one.applicants { applicant.id == choice.id }
+    }
+  } by {
+    prove rank_in(same.ranking, choice.id) is not none
+  }
+}
+
+proof fn stays_explained(one: Listing, other: Listing, placements: [Placement], seed: u64) {
+  require are_alike(one, other), is_explained(one, placements, seed)
+  claim explains_higher_choices(other.applicants, placements)
+  claim lists_misses_in_order(other.applicants, placements)
+  claim gives_true_reasons(other.workshops, placements, seed)
+}
+
+pub proof fn still_keeps_every_rule(one: Listing, other: Listing, outcome: Outcome, seed: u64) {
+  require are_alike(one, other), keeps_every_rule(one, outcome, seed)
+  claim keeps_every_rule(other, outcome, seed)
+
+  stays_allowed(one, other, outcome.placements, seed)
+  stays_best(one, other, outcome.placements, seed)
+  stays_explained(one, other, outcome.placements, seed)
+}
