@@ -94,7 +94,7 @@ Choose the seed once the IDs and rankings are final, by rolling dice for instanc
 Someone who can try several seeds can pick who wins a tie.
 
 ## What's proved
-For every call that returns ([placements.stet](placements.stet), [rules.stet](rules.stet) and
+For every call that doesn't run out of memory ([placements.stet](placements.stet), [rules.stet](rules.stet) and
 [proved.stet](proved.stet)):
 - No applicant would rather be at a workshop that would gladly take them, into an empty seat or over
   someone it got.
@@ -115,13 +115,10 @@ For every call that returns ([placements.stet](placements.stet), [rules.stet](ru
 - A round is refused if it has one of the mistakes above, and only then. The error's kind and IDs
   are those of a mistake that the round really has.
 
-It's also proved that a call never loops forever.
+It's also proved that a call never panics and never loops forever.
 
 ## What's only tested
 - The tickets are the hashes described above, and a low ID wins a tie no more often than a high one.
 - The wording of the four explanations and the seven errors.
 - The generated Go, since the proofs are about the Stet source. Go tests check the placements and
   seats again, for up to 20,000 applicants.
-
-One lookup of a workshop by its ID is checked at run time. If a bug made it fail, `Place` would
-return an error.

@@ -34,6 +34,7 @@ pub fn deferred_acceptance(proposals: [List<Proposal>], openings: [Int]) -> Matc
   claim every applicant in 0..proposals.size { result.is_settled(proposals, applicant) }
   claim are_forced(result.refusals, proposals, openings)
   claim terminates
+  claim never panics
 
   var matching = Matching {
     refusals: List.filled(proposals.size, Size(0)),

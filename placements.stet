@@ -33,6 +33,7 @@ export fn place(applicants: [Applicant], workshops: [Workshop], seed: u64) -> Ou
   claim if succeeds { rules.lists_misses_in_order(applicants, result.placements) }
   claim if succeeds { rules.gives_true_reasons(workshops, result.placements, seed) }
   claim terminates
+  claim never panics
 
   rankings.check(applicants, workshops)
 

@@ -98,6 +98,7 @@ pub proof fn stays_valid(
 pub fn check(applicants: [Applicant], workshops: [Workshop]) fails Problem {
   claim succeeds == is_valid(applicants, workshops)
   claim if fails Problem(problem) { has_mistake(applicants, workshops, problem) }
+  claim never panics
 
   applicant_ids = applicants.map(applicant => applicant.id)
   workshop_ids = workshops.map(workshop => workshop.id)

@@ -29,6 +29,7 @@ pub fn decide(applicants: [Applicant], workshops: [Workshop], seed: u64) -> Outc
   claim rules.explains_higher_choices(applicants, result.placements)
   claim rules.lists_misses_in_order(applicants, result.placements)
   claim rules.gives_true_reasons(workshops, result.placements, seed)
+  claim never panics
 
   directory = Directory.of(workshops)
   var proposals = List<List<Proposal>>()
@@ -73,6 +74,7 @@ type Directory { positions: Map<Int, Size>, ranks: List<Map<Int, Int>> }
 fn Directory.of(workshops: [Workshop]) -> Directory {
   proved require every workshop in workshops { workshop.ranking.all_distinct(choice => choice.id) }
   claim result.describes(workshops)
+  claim never panics
 
   var directory = Directory { positions: Map(), ranks: [] }
   for position, workshop in workshops {
@@ -103,7 +105,9 @@ fn proposals_of(
 ) -> List<Proposal> {
   proved require directory.describes(workshops), workshops.all_distinct(workshop => workshop.id)
   proved require applicant.ranking.all_distinct(choice => choice.id)
+  proved require every choice in applicant.ranking { directory.positions.has(choice.id) }
   claim are_proposals_of(result, applicant, workshops, seed)
+  claim never panics
 
   ticket = draw.applicant_ticket(seed, applicant.id)
   choices = best_first(applicant, seed)
@@ -162,7 +166,9 @@ fn misses_of(
   proved require directory.describes(workshops), workshops.all_distinct(workshop => workshop.id)
   proved require applicant.ranking.all_distinct(choice => choice.id)
   proved require matched.seats.size == workshops.size
+  proved require every choice in applicant.ranking { directory.positions.has(choice.id) }
   claim are_misses_of(result, applicant, got, workshops, matched.seats)
+  claim never panics
 
   choices = higher_choices(applicant.ranking, got)
   var misses = List<Miss>()
@@ -223,6 +229,7 @@ fn vacancies_of(workshops: [Workshop], matched: Matching) -> List<Vacancy> {
 
   proved require every workshop in workshops { workshop.openings >= 0 }
   claim are_vacancies_of(result, workshops, matched.seats)
+  claim never panics
 
   var vacancies = List<Vacancy>()
   for position, workshop in workshops {
