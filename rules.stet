@@ -172,6 +172,9 @@ pub spec fn is_no_better(
   }
 }
 
+// Any other way to place the applicants.
+pub spec data Alternative { placements: [Placement] }
+
 // Each applicant gets the best place that any stable placements give them, once ties are broken.
 pub spec fn is_best_for_applicants(
   applicants: [Applicant],
@@ -181,9 +184,9 @@ pub spec fn is_best_for_applicants(
 ) -> Bool {
   opaque
 
-  every others: List<Placement> {
-    if is_allowed(applicants, workshops, others, seed) {
-      is_no_better(applicants, others, placements, seed)
+  every other: Alternative {
+    if is_allowed(applicants, workshops, other.placements, seed) {
+      is_no_better(applicants, other.placements, placements, seed)
     }
   }
 }

@@ -56,15 +56,15 @@ proof fn stays_best(one: Listing, other: Listing, placements: [Placement], seed:
     is_best_for_applicants(one.applicants, one.workshops, placements, seed)
   claim is_best_for_applicants(other.applicants, other.workshops, placements, seed)
 
-  prove every rival: List<Placement> {
-    if is_allowed(other.applicants, other.workshops, rival, seed) {
-      is_no_better(other.applicants, rival, placements, seed)
+  prove every rival: Alternative {
+    if is_allowed(other.applicants, other.workshops, rival.placements, seed) {
+      is_no_better(other.applicants, rival.placements, placements, seed)
     }
   } by {
-    stays_allowed(other, one, rival, seed)
-    prove is_allowed(one.applicants, one.workshops, rival, seed)
-    prove is_no_better(one.applicants, rival, placements, seed)
-    stays_no_better(one.applicants, other.applicants, rival, placements, seed)
+    stays_allowed(other, one, rival.placements, seed)
+    prove is_allowed(one.applicants, one.workshops, rival.placements, seed)
+    prove is_no_better(one.applicants, rival.placements, placements, seed)
+    stays_no_better(one.applicants, other.applicants, rival.placements, placements, seed)
   }
 }
 

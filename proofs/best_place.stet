@@ -195,11 +195,11 @@ proof fn gives_the_best_places(run: Run) {
 
   claim rules.is_best_for_applicants(run.applicants, run.workshops, run.placements, run.seed)
 
-  prove every others: List<Placement> {
-    if rules.is_allowed(run.applicants, run.workshops, others, run.seed) {
-      rules.is_no_better(run.applicants, others, run.placements, run.seed)
+  prove every other: rules.Alternative {
+    if rules.is_allowed(run.applicants, run.workshops, other.placements, run.seed) {
+      rules.is_no_better(run.applicants, other.placements, run.placements, run.seed)
     }
   } by {
-    others_are_no_better(run, others)
+    others_are_no_better(run, other.placements)
   }
 }

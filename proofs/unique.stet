@@ -61,20 +61,15 @@ proof fn place_agrees(round: Listing, ones: [Placement], others: [Placement], at
   }
 }
 
-proof fn none_beats_the_best(
-  round: Listing,
-  others: List<Placement>,
-  best: [Placement],
-  seed: u64,
-) {
-  require is_allowed(round.applicants, round.workshops, others, seed)
+proof fn none_beats_the_best(round: Listing, other: Alternative, best: [Placement], seed: u64) {
+  require is_allowed(round.applicants, round.workshops, other.placements, seed)
   require is_best_for_applicants(round.applicants, round.workshops, best, seed)
-  claim is_no_better(round.applicants, others, best, seed)
+  claim is_no_better(round.applicants, other.placements, best, seed)
 
   unfold is_best_for_applicants(round.applicants, round.workshops, best, seed)
 }
 
-proof fn places_agree(round: Listing, ones: List<Placement>, others: List<Placement>, seed: u64) {
+proof fn places_agree(round: Listing, ones: [Placement], others: [Placement], seed: u64) {
   require round.applicants.all_distinct(applicant => applicant.id)
   require is_allowed(round.applicants, round.workshops, ones, seed)
   require is_allowed(round.applicants, round.workshops, others, seed)
@@ -83,8 +78,8 @@ proof fn places_agree(round: Listing, ones: List<Placement>, others: List<Placem
   claim have_same_places(ones, others)
 
   applicants_agree(round.applicants, ones, others)
-  none_beats_the_best(round, ones, others, seed)
-  none_beats_the_best(round, others, ones, seed)
+  none_beats_the_best(round, Alternative { placements: ones }, others, seed)
+  none_beats_the_best(round, Alternative { placements: others }, ones, seed)
   prove every at, one in ones { one.workshop == others[at].workshop } by {
     place_agrees(round, ones, others, at, seed)
   }
