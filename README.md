@@ -121,4 +121,5 @@ It's also proved that a call never panics and never loops forever.
 - The tickets are the hashes described above, and a low ID wins a tie no more often than a high one.
 - The wording of the four explanations and the seven errors.
 - The generated Go, since the proofs are about the Stet source. Go tests check the placements and
-  seats again, for up to 20,000 applicants.
+  seats again, for up to 20,000 applicants. For up to 3,000, they also compare the whole outcome with
+  a plain version that works out its own tickets.

@@ -1,0 +1,169 @@
+package main
+
+// The proofs are about the Stet source, and take the tickets as given. This compares what reaches Go
+// with a plain version that follows README.md, and shares no code with the library.
+
+import (
+	"cmp"
+	"crypto/sha256"
+	"encoding/binary"
+	"fmt"
+	"maps"
+	"math"
+	"reflect"
+	"slices"
+	"testing"
+
+	"stet/placements"
+)
+
+func ticket(format string, numbers ...any) uint64 {
+	digest := sha256.Sum256(fmt.Appendf(nil, format, numbers...))
+	return binary.BigEndian.Uint64(digest[:])
+}
+
+// The IDs in a ranking, by rank, then by ticket and then by ID.
+func bestFirst(list ranking, ticketOf func(id int) uint64) (ids []int) {
+	for _, choice := range slices.SortedFunc(slices.Values(list), func(a, b placements.Choice) int {
+		return cmp.Or(cmp.Compare(a.Rank, b.Rank), cmp.Compare(ticketOf(a.ID), ticketOf(b.ID)), cmp.Compare(a.ID, b.ID))
+	}) {
+		ids = append(ids, choice.ID)
+	}
+	return ids
+}
+
+// Everyone asks their best remaining choice at once, and crosses it off if they're turned down.
+// Returns each workshop's apprentices.
+func (s spring) matchPlainly(seed uint64) map[int][]int {
+	remaining, favorites := map[int][]int{}, map[int][]int{}
+	for _, applicant := range s.applicants {
+		remaining[applicant.ID] = bestFirst(applicant.Ranking, func(id int) uint64 {
+			return ticket("%d applicant %d workshop %d", seed, applicant.ID, id)
+		})
+	}
+	for _, workshop := range s.workshops {
+		favorites[workshop.ID] = bestFirst(workshop.Ranking, func(id int) uint64 {
+			return ticket("%d applicant %d", seed, id)
+		})
+	}
+
+	for {
+		taken, isFinal := map[int][]int{}, true
+		for _, workshop := range s.workshops {
+			for _, id := range favorites[workshop.ID] {
+				isAsking := len(remaining[id]) > 0 && remaining[id][0] == workshop.ID
+				if isAsking && len(taken[workshop.ID]) < workshop.Openings {
+					taken[workshop.ID] = append(taken[workshop.ID], id)
+				}
+			}
+		}
+		for id, choices := range remaining {
+			if len(choices) > 0 && !slices.Contains(taken[choices[0]], id) {
+				remaining[id], isFinal = choices[1:], false
+			}
+		}
+		if isFinal {
+			return taken
+		}
+	}
+}
+
+func missOf(applicant int, workshop placements.Workshop, taken []int) placements.Miss {
+	miss := func(reason placements.Reason, explanation string) placements.Miss {
+		return placements.Miss{Workshop: workshop.ID, Reason: reason, Explanation: explanation}
+	}
+	rank, listed := rankIn(workshop.Ranking, applicant)
+	isTied := func(id int) bool { other, _ := rankIn(workshop.Ranking, id); return other == rank }
+	switch {
+	case workshop.Openings == 0:
+		return miss(placements.ReasonNoOpenings, "This workshop had no openings this time.")
+	case !listed:
+		return miss(placements.ReasonNotListed, "A placement needs both sides to list each other, and this workshop didn't list you.")
+	case !slices.ContainsFunc(taken, isTied):
+		return miss(placements.ReasonOutranked, "This workshop listed you, but its seats went to applicants it preferred.")
+	default:
+		return miss(placements.ReasonLostDraw, "You tied for a seat at this workshop, and the draw went to someone else.")
+	}
+}
+
+func (s spring) placePlainly(seed uint64) (outcome placements.Outcome) {
+	taken := s.matchPlainly(seed)
+	workshops, placeOf := map[int]placements.Workshop{}, map[int]*int{}
+	for _, workshop := range s.workshops {
+		workshops[workshop.ID] = workshop
+		for _, id := range taken[workshop.ID] {
+			placeOf[id] = &workshop.ID
+		}
+	}
+
+	byID := func(a, b placements.Applicant) int { return cmp.Compare(a.ID, b.ID) }
+	for _, applicant := range slices.SortedFunc(slices.Values(s.applicants), byID) {
+		placement := placements.Placement{Applicant: applicant.ID, Workshop: placeOf[applicant.ID]}
+		higher := slices.Clone(applicant.Ranking)
+		if placement.Workshop != nil {
+			got, _ := rankIn(higher, *placement.Workshop)
+			higher = slices.DeleteFunc(higher, func(choice placements.Choice) bool { return choice.Rank >= got })
+		}
+		for _, id := range bestFirst(higher, func(int) uint64 { return 0 }) {
+			placement.Misses = append(placement.Misses, missOf(applicant.ID, workshops[id], taken[id]))
+		}
+		outcome.Placements = append(outcome.Placements, placement)
+	}
+
+	for _, id := range slices.Sorted(maps.Keys(workshops)) {
+		if seats := workshops[id].Openings - len(taken[id]); seats > 0 {
+			outcome.Vacancies = append(outcome.Vacancies, placements.Vacancy{Workshop: id, Seats: seats})
+		}
+	}
+	return outcome
+}
+
+// Spreads the IDs and ranks over all the integers, so that an ID isn't a position, the sign-ups
+// aren't in order of ID, and subtracting two ranks can overflow.
+func (s spring) scattered() spring {
+	scatter := func(n int) int { return n * 0x61c8864680b583eb } // It's odd, so numbers stay distinct.
+	scatterAll := func(list ranking) {
+		for at, choice := range list {
+			list[at] = placements.Choice{ID: scatter(choice.ID), Rank: scatter(choice.Rank)}
+		}
+	}
+	for at := range s.applicants {
+		s.applicants[at].ID = scatter(s.applicants[at].ID)
+		scatterAll(s.applicants[at].Ranking)
+	}
+	for at := range s.workshops {
+		s.workshops[at].ID = scatter(s.workshops[at].ID)
+		scatterAll(s.workshops[at].Ranking)
+	}
+	return s
+}
+
+func (s spring) compareWithPlain(t *testing.T, seed uint64) {
+	got, want := s.place(t, seed), s.placePlainly(seed)
+	if len(got.Placements) != len(want.Placements) || !slices.Equal(got.Vacancies, want.Vacancies) {
+		t.Fatalf("seed %d: got %d placements and %v, want %d and %v",
+			seed, len(got.Placements), got.Vacancies, len(want.Placements), want.Vacancies)
+	}
+	for at, one := range got.Placements {
+		other := want.Placements[at]
+		if one.Applicant != other.Applicant || !reflect.DeepEqual(one.Workshop, other.Workshop) || !slices.Equal(one.Misses, other.Misses) {
+			t.Fatalf("seed %d: applicant %d's placement isn't the plain version's", seed, other.Applicant)
+		}
+	}
+}
+
+func TestAgreesWithPlainVersion(t *testing.T) {
+	for name, s := range map[string]spring{
+		"usual":                    madeUpSpring(400, 120, 8),
+		"scattered IDs and ranks":  madeUpSpring(400, 120, 8).scattered(),
+		"a few large workshops":    madeUpSpring(500, 6, 3).scattered(),
+		"everyone ranks everyone":  madeUpSpring(120, 60, 60).scattered(),
+		"far more than one spring": madeUpSpring(3000, 500, 10).scattered(),
+	} {
+		t.Run(name, func(t *testing.T) {
+			for _, seed := range []uint64{0, 2027, math.MaxUint64} {
+				s.compareWithPlain(t, seed)
+			}
+		})
+	}
+}
