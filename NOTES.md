@@ -25,4 +25,3 @@
 - If a round has several mistakes, only one is reported.
 - A choice that the applicant tied with the one they got isn't a higher choice, and gets no reason.
   Tied choices that do fall through are listed in order of ID.
-- If two tickets are ever equal (one pair in 2^64), the lower ID wins the tie.

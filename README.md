@@ -90,6 +90,7 @@ printf '2027 applicant 1' | sha256sum   # 4e8a4fad7fd398d9…
 ```
 
 An applicant's own ties are broken in the same way, by the hash of `2027 applicant 1 workshop 10`.
+If two tickets are equal, the lower ID wins.
 Choose the seed once the IDs and rankings are final, by rolling dice for instance, and stick to it.
 Someone who can try several seeds can pick who wins a tie.
 

@@ -1,3 +1,4 @@
+import ./draw
 import ./helpers { applicant_with, workshop_with }
 import ./outcome { Reason, Vacancy }
 
@@ -140,4 +141,38 @@ test "an explanation doesn't change with the order of those who got in, or of th
   one = workshop_with(bakery, 2, [[1], [2], [3], [4], [5]])
   other = workshop_with(bakery, 2, [[2], [1], [5], [4], [3]])
   expect place(applicants, [one], 1) == place(applicants, [other], 1)
+}
+
+// A search found these IDs, whose tickets are equal with the seed 2027.
+const low_twin = 3551069356004791575
+const high_twin = 7635804989286649253
+const low_twin_shop = 2050847294973625735
+const high_twin_shop = 2062595956291397479
+
+test "a workshop's tie between equal tickets goes to the lower ID" {
+  expect draw.applicant_ticket(2027, low_twin) == draw.applicant_ticket(2027, high_twin)
+
+  // The lower twin comes to the bakery either first, or last, after losing a seat at the bike shop.
+  last = Int.max_value()
+  applicants = [
+    applicant_with(high_twin, [[bakery]]),
+    applicant_with(low_twin, each([[bakery]], [[bikes], [bakery]])),
+    applicant_with(last, [[bikes]]),
+  ]
+  workshops = [
+    workshop_with(bakery, 1, [[high_twin, low_twin]]),
+    workshop_with(bikes, 1, [[last], [low_twin]]),
+  ]
+  placed = place(applicants, workshops, 2027)
+  expect placed.pairs() == [(low_twin, bakery), (high_twin, none), (last, bikes)]
+  expect placed.misses(1) == [(bakery, :lost_draw)]
+}
+
+test "an applicant's tie between equal tickets goes to the lower ID" {
+  expect draw.workshop_ticket(2027, 1, low_twin_shop)
+    == draw.workshop_ticket(2027, 1, high_twin_shop)
+
+  ids = each([low_twin_shop, high_twin_shop], [high_twin_shop, low_twin_shop])
+  workshops = ids.map(id => workshop_with(id, 1, [[1]]))
+  expect place([applicant_with(1, [ids])], workshops, 2027).pairs() == [(1, low_twin_shop)]
 }
