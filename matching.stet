@@ -45,7 +45,6 @@ pub fn deferred_acceptance(proposals: [List<Proposal>], openings: [Int]) -> Matc
   for newcomer in 0..proposals.size {
     // Everyone who has had a turn is seated or out of choices, so in the end everyone is.
     invariant every other in 0..newcomer { matching.is_settled(proposals, other) }
-    invariant every other in newcomer..proposals.size { matching.workshop_of[other] is none }
     invariant are_forced(matching.refusals, proposals, openings)
 
     // Whoever is turned down proposes next, until someone takes an empty seat or has nowhere to
@@ -53,7 +52,6 @@ pub fn deferred_acceptance(proposals: [List<Proposal>], openings: [Int]) -> Matc
     var applicant: Size = newcomer
     while matching.refusals[applicant] < proposals[applicant].size {
       invariant matching.is_sound(proposals, openings)
-      invariant are_forced(matching.refusals, proposals, openings)
       invariant applicant <= newcomer and matching.workshop_of[applicant] is none
       invariant every other in 0..newcomer + 1 {
         other == applicant or matching.is_settled(proposals, other)

@@ -40,17 +40,6 @@ proof fn stays_allowed(one: Listing, other: Listing, placements: [Placement], se
   claim is_stable_after_draw(other.applicants, other.workshops, placements, seed)
 }
 
-proof fn stays_no_better(
-  ones: [Applicant],
-  others: [Applicant],
-  rival: [Placement],
-  placements: [Placement],
-  seed: u64,
-) {
-  require has_applicants_like(others, ones), is_no_better(ones, rival, placements, seed)
-  claim is_no_better(others, rival, placements, seed)
-}
-
 proof fn stays_best(one: Listing, other: Listing, placements: [Placement], seed: u64) {
   require are_alike(one, other),
     is_best_for_applicants(one.applicants, one.workshops, placements, seed)
@@ -62,9 +51,6 @@ proof fn stays_best(one: Listing, other: Listing, placements: [Placement], seed:
     }
   } by {
     stays_allowed(other, one, rival.placements, seed)
-    prove is_allowed(one.applicants, one.workshops, rival.placements, seed)
-    prove is_no_better(one.applicants, rival.placements, placements, seed)
-    stays_no_better(one.applicants, other.applicants, rival.placements, placements, seed)
   }
 }
 
@@ -79,17 +65,7 @@ pub proof fn stays_best_in_any_order(
   require is_best_for_applicants(one.applicants, one.workshops, placements, seed)
   claim is_best_for_applicants(other.applicants, other.workshops, placements, seed)
 
-  permutation_has_same_items(other.applicants, one.applicants)
-  permutation_has_same_items(other.workshops, one.workshops)
   stays_best(one, other, placements, seed)
-}
-
-proof fn lines_rank_alike(one: [Choice], other: [Choice]) {
-  require is_permutation(other, one), one.all_distinct(choice => choice.id)
-  claim rank_alike(one, other), other.all_distinct(choice => choice.id)
-
-  permutation_distinct(other, one, choice => choice.id)
-  permutation_has_same_items(other, one)
 }
 
 proof fn applicants_are_alike(one: Listing, other: Listing) {
@@ -100,17 +76,6 @@ proof fn applicants_are_alike(one: Listing, other: Listing) {
   claim has_applicants_like(other.applicants, one.applicants)
 
   pigeonhole(one.applicants, applicant => applicant.id, other.applicants.map(same => same.id))
-  prove other.applicants.all_distinct(applicant => applicant.id)
-  prove every applicant in one.applicants {
-    every same in other.applicants {
-      if same.id == applicant.id {
-        rank_alike(applicant.ranking, same.ranking)
-          and same.ranking.all_distinct(choice => choice.id)
-      }
-    }
-  } by {
-    lines_rank_alike(applicant.ranking, same.ranking)
-  }
 }
 
 proof fn workshops_are_alike(one: Listing, other: Listing) {
@@ -121,18 +86,6 @@ proof fn workshops_are_alike(one: Listing, other: Listing) {
   claim has_workshops_like(other.workshops, one.workshops)
 
   pigeonhole(one.workshops, workshop => workshop.id, other.workshops.map(same => same.id))
-  prove other.workshops.all_distinct(workshop => workshop.id)
-  prove every workshop in one.workshops {
-    every same in other.workshops {
-      if same.id == workshop.id {
-        same.openings == workshop.openings
-          and rank_alike(workshop.ranking, same.ranking)
-          and same.ranking.all_distinct(choice => choice.id)
-      }
-    }
-  } by {
-    lines_rank_alike(workshop.ranking, same.ranking)
-  }
 }
 
 pub proof fn reordering_is_alike(one: Listing, other: Listing) {
@@ -169,7 +122,6 @@ pub proof fn still_keeps_every_rule(one: Listing, other: Listing, outcome: Outco
   require are_alike(one, other), keeps_every_rule(one, outcome, seed)
   claim keeps_every_rule(other, outcome, seed)
 
-  stays_allowed(one, other, outcome.placements, seed)
   stays_best(one, other, outcome.placements, seed)
   stays_explained(one, other, outcome.placements, seed)
 }

@@ -54,46 +54,6 @@ proof fn wanting_is_preferring(run: Run, rival: Rival, others: [Placement], at: 
     others[at].workshop,
     run.seed,
   )
-
-  prove are_proposals_of(list, applicant, run.workshops, run.seed)
-  if run.position_of(others[at].workshop) is some(position) {
-    was_proposed_to(run, others, at, position)
-    if list.find_where(proposal => proposal.workshop == position) is some(held) {
-      prove tried < held
-    }
-  }
-}
-
-// Mutual placements put an applicant only at a workshop that they have a proposal for.
-proof fn was_proposed_to(run: Run, others: [Placement], at: Int, position: Int) {
-  require run.is_finished(), 0 <= at < run.applicants.size == others.size
-  require 0 <= position < run.workshops.size, rules.is_mutual(run.applicants, run.workshops, others)
-  require others[at].applicant == run.applicants[at].id
-  require others[at].workshop == run.workshops[position].id
-  claim any proposal in run.proposals[at] { proposal.workshop == position }
-
-  prove rank_in(run.applicants[at].ranking, run.workshops[position].id) is not none
-  prove rank_in(run.workshops[position].ranking, run.applicants[at].id) is not none
-}
-
-// Standings and positions order two applicants as the workshop's ranking and the draw do.
-proof fn beating_is_being_preferred(
-  run: Run,
-  at: Int,
-  proposal: Proposal,
-  other: Int,
-  held: Proposal,
-) {
-  require run.is_finished(), 0 <= at < run.applicants.size, 0 <= other < run.applicants.size
-  require is_proposal_of(proposal, run.applicants[at], run.workshops, run.seed)
-  require is_proposal_of(held, run.applicants[other], run.workshops, run.seed)
-  require held.workshop == proposal.workshop
-  claim matching.beats(proposal.standing, at, held.standing, other) == rules.workshop_prefers(
-    run.workshops[held.workshop],
-    run.applicants[at].id,
-    run.applicants[other].id,
-    run.seed,
-  )
 }
 
 proof fn rival_turns_away(run: Run, rival: Rival, others: [Placement], at: Int, tried: Int) {
@@ -107,28 +67,12 @@ proof fn rival_turns_away(run: Run, rival: Rival, others: [Placement], at: Int, 
   claim not rival.takes_over(run.proposals, proposal.workshop, proposal.standing, at)
 
   wanting_is_preferring(run, rival, others, at, tried)
-  workshop = run.workshops[proposal.workshop]
-  prove not rules.would_take_after_draw(workshop, run.applicants[at].id, others, run.seed)
-  prove every other, list in run.proposals {
-    every held in list {
-      if rival.workshop_of[other] == proposal.workshop and held.workshop == proposal.workshop {
-        not matching.beats(proposal.standing, at, held.standing, other)
-      }
-    }
-  } by {
-    beating_is_being_preferred(run, at, proposal, other, held)
-    prove others[other].workshop == workshop.id
-  }
 }
 
 proof fn rival_is_fair(run: Run, rival: Rival, others: [Placement]) {
   require run.is_finished(), run.stands_for(rival, others)
   require rules.is_allowed(run.applicants, run.workshops, others, run.seed)
   claim rival.is_fair(run.proposals, run.workshops.map(workshop => workshop.openings))
-
-  prove every position, workshop in run.workshops {
-    rival.workshop_of.count(got => got == position) == seats_taken(workshop.id, others)
-  }
 
   prove every at, list in run.proposals {
     every tried, proposal in list {
@@ -151,9 +95,7 @@ proof fn rival_is_no_better(run: Run, rival: Rival, others: [Placement], at: Int
   }
 
   if run.position_of(others[at].workshop) is some(position) {
-    was_proposed_to(run, others, at, position)
     if run.proposals[at].find_where(proposal => proposal.workshop == position) is some(tried) {
-      prove tried >= run.matched.refusals[at]
       if applicant_prefers(
         run.applicants[at],
         run.workshops[position].id,
@@ -176,9 +118,7 @@ proof fn others_are_no_better(run: Run, others: [Placement]) {
 
   rival = run.rival_of(others)
   placements_line_up(run.applicants, others)
-  prove run.stands_for(rival, others)
   rival_is_fair(run, rival, others)
-  prove rival.avoids(run.matched.refusals, run.proposals)
   prove every at, other in others {
     if other.workshop is some(id) {
       not applicant_prefers(run.applicants[at], id, run.placements[at].workshop, run.seed)

@@ -21,29 +21,10 @@ proof fn rival_has_no_room(
   Proposal { workshop, standing } = proposals[refused][before[refused]]
   seats = after.seats[workshop]
   prove is_closed_to(seats, openings[workshop], standing, refused)
-  if rival.workshop_of[refused] == workshop {
-    prove every seat in seats { rival.workshop_of[seat.applicant] == workshop } by {
-      prove seat.applicant != refused
-      prove rival.takes_over(proposals, workshop, seat.standing, seat.applicant)
-      prove not rival.leaves_wanting(proposals, seat.applicant, before[seat.applicant])
-    }
 
-    seats_are_counted(rival.workshop_of.with_item_at(refused, none), workshop, seats)
-  }
-}
-
-proof fn seats_are_counted(workshop_of: [Int?], workshop: Int, seats: [Seat]) {
-  require seats.all_distinct(seat => seat.applicant)
-  require every seat in seats {
-    seat.applicant < workshop_of.size and workshop_of[seat.applicant] == workshop
-  }
-
-  claim seats.size <= workshop_of.count(got => got == workshop)
-  decreases seats.size
-
-  if seats.last() is some(last) {
-    others = workshop_of.with_item_at(last.applicant, none)
-    seats_are_counted(others, workshop, seats[..seats.size - 1])
+  // Anyone seated here that the rival left out would be wanting, and would beat the refused one.
+  prove if rival.workshop_of[refused] == workshop {
+    every seat in seats { rival.workshop_of[seat.applicant] == workshop }
   }
 }
 

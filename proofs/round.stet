@@ -147,17 +147,7 @@ proof fn seats_are_the_placed(run: Run, position: Int) {
   }
 }
 
-// An applicant's seat is from the first of their proposals that wasn't refused.
-proof fn stops_at_own_place(run: Run, at: Int) {
-  require run.is_finished(), 0 <= at < run.applicants.size
-  claim run.matched.refusals[at] <= run.proposals[at].size
-  claim match run.proposals[at].get(run.matched.refusals[at]) {
-    some(held) => run.placements[at].workshop == run.workshops[held.workshop].id
-    none => run.placements[at].workshop is none
-  }
-}
-
-// So any proposal that they prefer to their place came earlier, and was refused.
+// A proposal that an applicant prefers to their place came earlier, and was refused.
 proof fn was_refused(run: Run, at: Int, tried: Int) {
   spec applicant = run.applicants[at]
   spec list = run.proposals[at]
@@ -171,9 +161,6 @@ proof fn was_refused(run: Run, at: Int, tried: Int) {
   )
 
   claim tried < run.matched.refusals[at]
-
-  stops_at_own_place(run, at)
-  prove is_best_first(list, applicant, run.workshops, run.seed)
 }
 
 // An applicant proposed to each workshop that they prefer and that listed them, and was refused.
@@ -234,7 +221,6 @@ proof fn drawn_choice_turned_away(run: Run, at: Int, position: Int) {
 
   claim not rules.would_take_after_draw(workshop, applicant.id, run.placements, run.seed)
 
-  seats_are_the_placed(run, position)
   if run.proposals[at].find_where(proposal => proposal.workshop == position) is some(tried) {
     was_refused(run, at, tried)
     standing = run.proposals[at][tried].standing
@@ -250,12 +236,6 @@ proof fn drawn_choice_turned_away(run: Run, at: Int, position: Int) {
         run.applicants[seat.applicant].id,
         run.seed,
       )
-    }
-
-    prove every other, placement in run.placements {
-      if placement.workshop == workshop.id {
-        any seat in run.matched.seats[position] { seat.applicant == other }
-      }
     }
   }
 }

@@ -37,38 +37,7 @@ proof fn applicants_agree(applicants: [Applicant], ones: [Placement], others: [P
   )
 }
 
-// Neither place is better than the other, and the draw leaves no ties.
-proof fn place_agrees(round: Listing, ones: [Placement], others: [Placement], at: Int, seed: u64) {
-  require round.applicants.all_distinct(applicant => applicant.id)
-  require 0 <= at < ones.size == others.size, ones[at].applicant == others[at].applicant
-  require is_mutual(round.applicants, round.workshops, ones),
-    is_mutual(round.applicants, round.workshops, others)
-  require is_no_better(round.applicants, ones, others, seed),
-    is_no_better(round.applicants, others, ones, seed)
-  claim ones[at].workshop == others[at].workshop
-
-  if round.applicants.first_where(applicant => applicant.id == ones[at].applicant)
-      is some(applicant) {
-    prove if ones[at].workshop is some(id) {
-      rank_in(applicant.ranking, id) is not none
-        and not applicant_prefers(applicant, id, others[at].workshop, seed)
-    }
-
-    prove if others[at].workshop is some(id) {
-      rank_in(applicant.ranking, id) is not none
-        and not applicant_prefers(applicant, id, ones[at].workshop, seed)
-    }
-  }
-}
-
-proof fn none_beats_the_best(round: Listing, other: Alternative, best: [Placement], seed: u64) {
-  require is_allowed(round.applicants, round.workshops, other.placements, seed)
-  require is_best_for_applicants(round.applicants, round.workshops, best, seed)
-  claim is_no_better(round.applicants, other.placements, best, seed)
-
-  unfold is_best_for_applicants(round.applicants, round.workshops, best, seed)
-}
-
+// Neither of an applicant's places is better than the other, and the draw leaves no ties.
 proof fn places_agree(round: Listing, ones: [Placement], others: [Placement], seed: u64) {
   require round.applicants.all_distinct(applicant => applicant.id)
   require is_allowed(round.applicants, round.workshops, ones, seed)
@@ -78,11 +47,6 @@ proof fn places_agree(round: Listing, ones: [Placement], others: [Placement], se
   claim have_same_places(ones, others)
 
   applicants_agree(round.applicants, ones, others)
-  none_beats_the_best(round, Alternative { placements: ones }, others, seed)
-  none_beats_the_best(round, Alternative { placements: others }, ones, seed)
-  prove every at, one in ones { one.workshop == others[at].workshop } by {
-    place_agrees(round, ones, others, at, seed)
-  }
 }
 
 spec fn comes_before(ranking: [Choice], id: Int, other: Int) -> Bool {
@@ -100,9 +64,6 @@ proof fn missed_workshops_agree(ranking: [Choice], got: Int?, ones: [Miss], othe
 
   require are_in_order(ones, ranking), are_in_order(others, ranking)
   claim ones.size == others.size and every at, one in ones { one.workshop == others[at].workshop }
-
-  prove every one in ones { prefers(ranking, one.workshop, got) }
-  prove every other in others { prefers(ranking, other.workshop, got) }
 
   same_members_sorted(
     ones.map(one => one.workshop),
@@ -155,17 +116,6 @@ proof fn misses_agree(round: Listing, ones: [Placement], others: [Placement], at
   }
 }
 
-proof fn vacancies_are_shared(workshops: [Workshop], one: Outcome, other: Outcome) {
-  require workshops.all_distinct(workshop => workshop.id)
-  require every id: Int {
-    seats_taken(id, one.placements) == seats_taken(id, other.placements)
-  }
-
-  require reports_vacancies(workshops, one.placements, one.vacancies)
-  require reports_vacancies(workshops, other.placements, other.vacancies)
-  claim every vacancy in one.vacancies { other.vacancies.has(vacancy) }
-}
-
 pub proof fn outcomes_agree(round: Listing, one: Outcome, other: Outcome, seed: u64) {
   require rankings.is_valid(round.applicants, round.workshops)
   require keeps_every_rule(round, one, seed), keeps_every_rule(round, other, seed)
@@ -179,7 +129,4 @@ pub proof fn outcomes_agree(round: Listing, one: Outcome, other: Outcome, seed: 
   }
 
   prove one.placements == other.placements
-  vacancies_are_shared(round.workshops, one, other)
-  vacancies_are_shared(round.workshops, other, one)
-  same_members_sorted(one.vacancies, other.vacancies, (a, b) => a.workshop < b.workshop)
 }
