@@ -15,13 +15,16 @@
    over someone it got.
 2. Nobody is placed unless both sides listed each other, and nobody is placed twice or forgotten.
 3. No workshop gets more apprentices than it asked for, and every seat left over is reported.
-4. Signing up earlier gives no advantage.
+4. Signing up earlier gives no advantage, and nor does coming earlier among a ranking's lines.
 5. The same rankings and the same seed give the same result, in later versions too.
-6. Every higher choice that fell through gets a true reason.
+6. Every higher choice that fell through gets a true reason, once.
 7. An explanation names no other applicant, and gives nobody's rank.
+8. The draw settles the ties on both sides, and each applicant then gets the best place that any
+   stable assignment gives them.
+9. An error names a mistake that the round really has.
 
 ## Other rules
 - "Would rather" and "over someone" are strict: a tie is not a preference.
-- If a round has several mistakes, only one is reported.
+- If a round has several mistakes, only one is reported. Which one can depend on the order of the
+  input.
 - A choice that the applicant tied with the one they got isn't a higher choice, and gets no reason.
-  Tied choices that do fall through are listed in order of ID.

@@ -91,12 +91,14 @@ printf '2027 applicant 1' | sha256sum   # 4e8a4fad7fd398d9…
 
 An applicant's own ties are broken in the same way, by the hash of `2027 applicant 1 workshop 10`.
 If two tickets are equal, the lower ID wins.
+
 Choose the seed once the IDs and rankings are final, by rolling dice for instance, and stick to it.
 Someone who can try several seeds can pick who wins a tie.
 
 ## What's proved
-For every call that doesn't run out of memory ([placements.stet](placements.stet), [rules.stet](rules.stet) and
-[proved.stet](proved.stet)):
+The claims are in [placements.stet](placements.stet), [rules.stet](rules.stet) and
+[proved.stet](proved.stet), and the arguments are in proofs/. Unless it runs out of memory, every
+call ends without a panic, and:
 - No applicant would rather be at a workshop that would gladly take them, into an empty seat or over
   someone it got.
 - That's still so when a tie on either side counts as a preference for the lower ticket, or for the
@@ -116,11 +118,17 @@ For every call that doesn't run out of memory ([placements.stet](placements.stet
 - A round is refused if it has one of the mistakes above, and only then. The error's kind and IDs
   are those of a mistake that the round really has.
 
-It's also proved that a call never panics and never loops forever.
+The proofs stop at the Stet source of `place`, and take the tickets and the sentences as given. They
+would still hold for a draw that favored low IDs, or a sentence that said the wrong thing. No rule
+relies on a check at run time.
 
 ## What's only tested
 - The tickets are the hashes described above, and a low ID wins a tie no more often than a high one.
-- The wording of the four explanations and the seven errors.
-- The generated Go, since the proofs are about the Stet source. Go tests check the placements and
-  seats again, for up to 20,000 applicants. For up to 3,000, they also compare the whole outcome with
-  a plain version that works out its own tickets.
+  That matters if the service hands out IDs in order of sign-up.
+- The wording of the four explanations, which name nobody, and of the seven errors.
+- The generated Go, including calls from several goroutines. Go tests check the placements and seats
+  again for up to 20,000 applicants. For up to 3,000, they compare the whole outcome with a plain
+  version that works out its own tickets.
+
+As a check on the claims themselves, the places are also compared with a search of every assignment
+on 3,000 small rounds.
