@@ -15,7 +15,8 @@
    over someone it got.
 2. Nobody is placed unless both sides listed each other, and nobody is placed twice or forgotten.
 3. No workshop gets more apprentices than it asked for, and every seat left over is reported.
-4. Signing up earlier gives no advantage, and nor does coming earlier among a ranking's lines.
+4. Signing up earlier gives no advantage, and nor does coming earlier among a ranking's lines. If
+   IDs follow the order of sign-up, this needs a seed that nobody could guess.
 5. The same rankings and the same seed give the same result, in later versions too.
 6. Every higher choice that fell through gets a true reason, once.
 7. An explanation names no other applicant, and gives nobody's rank.

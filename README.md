@@ -38,7 +38,7 @@ func main() {
 		{ID: 20, Openings: 2, Ranking: []placements.Choice{{ID: 2, Rank: 1}}},
 	}
 
-	const seed = 2027 // Draw a new one after each spring's rankings are in, and keep it.
+	const seed = 2027 // Only for this example. A real one must be random: see "The seed" below.
 	outcome, err := placements.Place(applicants, workshops, seed)
 	if err != nil {
 		log.Fatal(err)
@@ -92,8 +92,14 @@ printf '2027 applicant 1' | sha256sum   # 4e8a4fad7fd398d9…
 An applicant's own ties are broken in the same way, by the hash of `2027 applicant 1 workshop 10`.
 If two tickets are equal, the lower ID wins.
 
-Choose the seed once the IDs and rankings are final, by rolling dice for instance, and stick to it.
-Someone who can try several seeds can pick who wins a tie.
+## The seed
+The draw is fair only if nobody could guess the seed, and the library can't check that. Once the IDs
+and rankings are final, draw one from Go's `crypto/rand`, or roll a die 19 times and write the digits
+in a row. Save it, and use it for every rerun of that round.
+
+Don't use the year, last spring's seed or a roll or two of a die. Whoever knows the seed in advance
+knows which IDs are lucky: with 2027, ID 86 wins every tie among IDs 1 to 300. And whoever may try
+several seeds can pick who wins a tie.
 
 ## What's proved
 The claims are in [placements.stet](placements.stet), [rules.stet](rules.stet) and
@@ -123,8 +129,8 @@ would still hold for a draw that favored low IDs, or a sentence that said the wr
 relies on a check at run time.
 
 ## What's only tested
-- The tickets are the hashes described above, and a low ID wins a tie no more often than a high one.
-  That matters if the service hands out IDs in order of sign-up.
+- The tickets are the hashes described above, and over many seeds a low ID wins a tie no more often
+  than a high one. That matters if the service hands out IDs in order of sign-up.
 - The wording of the four explanations, which name nobody, and of the seven errors.
 - The generated Go, including calls from several goroutines. Go tests check the placements and seats
   again for up to 20,000 applicants. For up to 3,000, they compare the whole outcome with a plain

@@ -9,6 +9,7 @@ import ./rules
 
 // Runs deferred acceptance with applicants proposing. `seed` decides the draw that breaks ties, so
 // the same rankings and seed always give the same outcome, in whatever order they're listed.
+// For a fair draw, choose the seed at random once the IDs and rankings are final, and save it.
 export fn place(applicants: [Applicant], workshops: [Workshop], seed: u64) -> Outcome
     fails Problem {
   claim succeeds == rankings.is_valid(applicants, workshops)

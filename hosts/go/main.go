@@ -43,6 +43,7 @@ var workshops = []placements.Workshop{
 }
 
 func main() {
+	// The default suits only made-up applicants. A real round needs a random seed (see README.md).
 	seed := flag.Uint64("seed", 2027, "decides the draw that breaks ties")
 	flag.Parse()
 
