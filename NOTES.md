@@ -1,11 +1,13 @@
 # Notes
 
 ## Open questions
-- **May an applicant learn how a workshop saw them?** The spec wants to know why a choice fell
-  through, without exposing other people's rankings. We tell applicants only about themselves: that
-  a workshop didn't list them, preferred those it took, or tied them with someone who won the draw.
-  Someone who knows who went there can work out that much of its ranking. If that's too much, the
-  service can word those three reasons alike.
+- **How much may an applicant learn of a workshop's ranking?** The spec wants to know why a choice
+  fell through, without exposing other people's rankings. We tell applicants that a workshop didn't
+  list them, preferred those it took, or tied them with someone who won the draw. Someone who also
+  knows the seed and the IDs of those who went there can learn how it ranked *them*. Say that the
+  seed is 2027, two seats go to 2 and 3, and 1 hears of a lost draw. 1's ticket beats 2's, so the tie
+  was with 3, and the workshop ranked 2 above 3. If that's too much, the service can keep the seed or
+  other people's IDs from applicants, who then can't check the draw, or word those three reasons alike.
 - **Should a ranking that names an unknown ID stop the round?** We refuse it, since a mistyped ID
   would otherwise cost someone a place unnoticed. So when someone withdraws, the service has to take
   them out of the rankings too.

@@ -78,8 +78,10 @@ and the first of these reasons that's true:
 | `ReasonOutranked` | is full, and ranked everyone it got above the applicant |
 | `ReasonLostDraw` | is full, and the applicant tied with someone who got in by the draw |
 
-It names no other applicant and gives no rank. It does tell applicants how a workshop saw *them*,
-which is an open question in [NOTES.md](NOTES.md).
+It names no other applicant and gives no rank. It does tell applicants how a workshop saw *them*.
+With the seed and the IDs of those who got in, someone who lost a draw can sometimes also tell which
+of those the workshop ranked higher. Whether that's too much is an open question in
+[NOTES.md](NOTES.md).
 
 ## Ties
 Each applicant draws one ticket, which counts at every workshop, and the lower ticket wins a tie. A
