@@ -10,7 +10,13 @@
   other people's IDs from applicants, who then can't check the draw, or word those three reasons alike.
 - **Should a ranking that names an unknown ID stop the round?** We refuse it, since a mistyped ID
   would otherwise cost someone a place unnoticed. So when someone withdraws, the service has to take
-  them out of the rankings too.
+  them out of the rankings too. Only one mistake is reported at a time, so mending that by hand takes
+  a rerun for each ranking that names them.
+- **Should ties be broken so as to place more people?** We leave them to the draw alone. Say that Ada
+  likes the bakery and the bike shop equally, Ben lists only the bakery, and each has one seat. The
+  bakery prefers Ada to Ben, and the bike shop lists Ada. Half of all seeds send Ada to the bakery,
+  which leaves Ben unplaced and the bike shop empty. The spec allows that. Swaps after the draw could
+  place both, but would change rules 5 and 8, and could reward those who misstate their rankings.
 
 ## Rules that must always hold
 1. No applicant would rather be at a workshop that would gladly take them, into an empty seat or

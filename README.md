@@ -92,7 +92,8 @@ printf '2027 applicant 1' | sha256sum   # 4e8a4fad7fd398d9…
 ```
 
 An applicant's own ties are broken in the same way, by the hash of `2027 applicant 1 workshop 10`.
-If two tickets are equal, the lower ID wins.
+If two tickets are equal, the lower ID wins. The draw doesn't try to fill seats, so another seed may
+place more people, or fewer.
 
 ## The seed
 The draw is fair only if nobody could guess the seed, and the library can't check that. Once the IDs
