@@ -118,18 +118,18 @@ call ends without a panic, and:
 - No workshop gets more apprentices than it asked for, and the unfilled seats are exactly right.
 - Each applicant hears about every higher choice, once, and about no other workshop. The best comes
   first, and tied ones come in order of ID.
-- Each reason is true, and its sentence depends only on the reason. If it's a lost draw, nobody of
-  the same rank got in with a higher ticket.
+- Each reason is the first true one in the table, and its sentence depends only on the reason. If
+  it's a lost draw, nobody of the same rank got in with a higher ticket.
 - Only one outcome keeps all of the rules above. So a later version that keeps them, with the same
   tickets and wording, gives the same outcome.
 - The same rankings and seed give the same outcome, in whatever order the applicants and workshops
   are listed, and in whatever order the lines of each ranking are.
-- A round is refused if it has one of the mistakes above, and only then. The error's kind and IDs
-  are those of a mistake that the round really has.
+- A round is refused if it has a repeated ID, an unknown ID or negative openings, and only then. The
+  error's kind and IDs are those of a mistake that the round really has.
 
 The proofs stop at the Stet source of `place`, and take the tickets and the sentences as given. They
-would still hold for a draw that favored low IDs, or a sentence that said the wrong thing. No rule
-relies on a check at run time.
+would still hold for a draw that favored low IDs, a seed that was picked to favor someone, or a
+sentence that said the wrong thing. No rule relies on a check at run time.
 
 ## What's only tested
 - The tickets are the hashes described above, and over many seeds a low ID wins a tie no more often
