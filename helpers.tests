@@ -1,6 +1,6 @@
 // Short ways to write made-up applicants and workshops.
 
-import ./rankings { Applicant, Choice, Workshop }
+import ./rankings { Applicant, Choice, Promise, Workshop }
 
 // The best tier comes first, and the IDs in one tier are tied.
 pub fn ranking_of(tiers: [List<Int>]) -> List<Choice> {
@@ -19,3 +19,5 @@ pub fn applicant_with(id: Int, tiers: [List<Int>]) -> Applicant {
 pub fn workshop_with(id: Int, openings: Int, tiers: [List<Int>]) -> Workshop {
   Workshop { id, openings, ranking: ranking_of(tiers) }
 }
+
+pub fn promise_of(applicant: Int, workshop: Int) -> Promise { Promise { applicant, workshop } }

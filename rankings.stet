@@ -9,6 +9,9 @@ pub data Applicant { id: Int, ranking: List<Choice> }
 // A workshop, and the applicants that it would take.
 pub data Workshop { id: Int, openings: Int, ranking: List<Choice> }
 
+// A place that an applicant has been told is theirs.
+pub data Promise { applicant: Int, workshop: Int }
+
 // A mistake in the input. Guessing what was meant could cost someone a place.
 pub type Problem =
   | duplicate_applicant(applicant: Int)
@@ -18,6 +21,11 @@ pub type Problem =
   | unknown_applicant(workshop: Int, applicant: Int)
   | workshop_listed_twice(applicant: Int, workshop: Int)
   | applicant_listed_twice(workshop: Int, applicant: Int)
+  | unknown_promised_applicant(applicant: Int, workshop: Int)
+  | unknown_promised_workshop(applicant: Int, workshop: Int)
+  | promised_twice(applicant: Int)
+  | unknown_withdrawal(applicant: Int)
+  | withdrawn_twice(applicant: Int)
 
 Problem is Shown {
   fn text(self) -> Text {
@@ -29,6 +37,13 @@ Problem is Shown {
       :unknown_applicant(by, id) => "workshop {by} ranks applicant {id}, who isn't in this round"
       :workshop_listed_twice(by, id) => "applicant {by} ranks workshop {id} twice"
       :applicant_listed_twice(by, id) => "workshop {by} ranks applicant {id} twice"
+      :unknown_promised_applicant(id, at) =>
+        "workshop {at} is promised to applicant {id}, who isn't in this round"
+      :unknown_promised_workshop(to, id) =>
+        "applicant {to} is promised workshop {id}, which isn't in this round"
+      :promised_twice(id) => "applicant {id} has two promises"
+      :unknown_withdrawal(id) => "applicant {id} has withdrawn, but isn't among the applicants"
+      :withdrawn_twice(id) => "applicant {id} has withdrawn twice"
     }
   }
 }
@@ -68,6 +83,46 @@ pub spec fn has_mistake(applicants: [Applicant], workshops: [Workshop], problem:
     :applicant_listed_twice(by, id) => any workshop in workshops {
       workshop.id == by and has_twice(ids_in(workshop.ranking), id)
     }
+    // A first round has no promises or withdrawals.
+    else => false
+  }
+}
+
+pub spec fn is_valid_later(
+  applicants: [Applicant],
+  workshops: [Workshop],
+  promises: [Promise],
+  withdrawn: [Int],
+) -> Bool {
+  applicant_ids = applicants.map(applicant => applicant.id)
+  workshop_ids = workshops.map(workshop => workshop.id)
+  is_valid(applicants, workshops)
+    and promises.all_distinct(promise => promise.applicant)
+    and (every promise in promises {
+      applicant_ids.has(promise.applicant) and workshop_ids.has(promise.workshop)
+    })
+    and withdrawn.all_distinct(id => id)
+    and every id in withdrawn { applicant_ids.has(id) }
+}
+
+pub spec fn has_later_mistake(
+  applicants: [Applicant],
+  workshops: [Workshop],
+  promises: [Promise],
+  withdrawn: [Int],
+  problem: Problem,
+) -> Bool {
+  applicant_ids = applicants.map(applicant => applicant.id)
+  workshop_ids = workshops.map(workshop => workshop.id)
+  match problem {
+    :unknown_promised_applicant(id, at) => not applicant_ids.has(id)
+      and any promise in promises { promise.applicant == id and promise.workshop == at }
+    :unknown_promised_workshop(to, id) => not workshop_ids.has(id)
+      and any promise in promises { promise.applicant == to and promise.workshop == id }
+    :promised_twice(id) => has_twice(promises.map(promise => promise.applicant), id)
+    :unknown_withdrawal(id) => withdrawn.has(id) and not applicant_ids.has(id)
+    :withdrawn_twice(id) => has_twice(withdrawn, id)
+    else => has_mistake(applicants, workshops, problem)
   }
 }
 
@@ -132,6 +187,40 @@ pub fn check(applicants: [Applicant], workshops: [Workshop]) fails Problem {
       }
     }
   }
+}
+
+// Like `check`, for a later round. Those who have withdrawn are checked with everyone else.
+pub fn check_later(
+  applicants: [Applicant],
+  workshops: [Workshop],
+  promises: [Promise],
+  withdrawn: [Int],
+) fails Problem {
+  claim succeeds == is_valid_later(applicants, workshops, promises, withdrawn)
+  claim if fails Problem(problem) {
+    has_later_mistake(applicants, workshops, promises, withdrawn, problem)
+  }
+
+  claim never panics
+
+  check(applicants, workshops)
+
+  known_applicants = Set.of(applicants.map(applicant => applicant.id))
+  known_workshops = Set.of(workshops.map(workshop => workshop.id))
+  for promise in promises {
+    Promise { applicant, workshop } = promise
+    if not known_applicants.has(applicant) { fail :unknown_promised_applicant(applicant, workshop) }
+    if not known_workshops.has(workshop) { fail :unknown_promised_workshop(applicant, workshop) }
+  }
+
+  promised = promises.map(promise => promise.applicant)
+  if first_repeat(promised) is some(id) { fail :promised_twice(id) }
+
+  for id in withdrawn {
+    if not known_applicants.has(id) { fail :unknown_withdrawal(id) }
+  }
+
+  if first_repeat(withdrawn) is some(id) { fail :withdrawn_twice(id) }
 }
 
 pub fn applicants_by_id(applicants: [Applicant]) -> List<Applicant> {

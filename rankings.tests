@@ -1,4 +1,4 @@
-import ./helpers { applicant_with, workshop_with }
+import ./helpers { applicant_with, promise_of, workshop_with }
 
 test "an empty round, empty rankings and no openings are all valid" {
   check([], [])
@@ -63,4 +63,38 @@ test "each mistake is put into words" {
     == "applicant 1 ranks workshop 10 twice"
   expect message_for([ann], [workshop_with(10, 1, [[1, 1]])])
     == "workshop 10 ranks applicant 1 twice"
+}
+
+fn check_later_with(promises: [Promise], withdrawn: [Int]) fails Problem {
+  applicants = [1, 2].map(id => applicant_with(id, []))
+  check_later(applicants, [10, 20].map(id => workshop_with(id, 0, [])), promises, withdrawn)
+}
+
+test "a promise is valid even if it can't be kept, or its applicant has withdrawn" {
+  check_later_with([promise_of(1, 10), promise_of(2, 10)], [1])
+}
+
+test "an applicant can't have two promises, even from different workshops" {
+  promises = [promise_of(1, 10), promise_of(2, 10), promise_of(1, each(10, 20))]
+  expect check_later_with(promises, []) fails :promised_twice(1)
+}
+
+test "withdrawing doesn't excuse a mistake in a promise" {
+  expect check_later_with([promise_of(1, 30)], [1]) fails :unknown_promised_workshop(1, 30)
+}
+
+fn later_message_for(promises: [Promise], withdrawn: [Int]) -> Text {
+  check_later_with(promises, withdrawn) catch problem { return problem.text() }
+  panic("the round has no mistake")
+}
+
+test "each mistake in the promises and withdrawals is put into words" {
+  expect later_message_for([promise_of(9, 10)], [])
+    == "workshop 10 is promised to applicant 9, who isn't in this round"
+  expect later_message_for([promise_of(1, 30)], [])
+    == "applicant 1 is promised workshop 30, which isn't in this round"
+  expect later_message_for([promise_of(1, 10), promise_of(1, 20)], [])
+    == "applicant 1 has two promises"
+  expect later_message_for([], [9]) == "applicant 9 has withdrawn, but isn't among the applicants"
+  expect later_message_for([], [1, 2, 1]) == "applicant 1 has withdrawn twice"
 }
