@@ -3,9 +3,9 @@
 
 part proofs/matching
 
-// How a workshop sees an applicant. Lower is better, and the ticket only matters between equal
-// ranks.
-pub data Standing { rank: Int, ticket: u64 }
+// How a workshop sees an applicant. Lower is better, so those it promised come first. The rank only
+// matters within each of the two groups, and the ticket only between equal ranks.
+pub data Standing { lacks_promise: Bool, rank: Int, ticket: u64 }
 
 Standing is Ordered
 

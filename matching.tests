@@ -1,5 +1,5 @@
-fn to(workshop: Size, rank: Int, ticket: u64 = 0) -> Proposal {
-  Proposal { workshop, standing: Standing { rank, ticket } }
+fn to(workshop: Size, rank: Int, ticket: u64 = 0, is_promised: Bool = false) -> Proposal {
+  Proposal { workshop, standing: Standing { lacks_promise: not is_promised, rank, ticket } }
 }
 
 test "a workshop keeps its best proposals, up to its openings" {
@@ -30,6 +30,13 @@ test "the ticket settles equal ranks, whoever proposes first" {
 test "a better rank beats a better ticket" {
   matching = deferred_acceptance([[to(0, rank: 2, ticket: 0)], [to(0, rank: 1, ticket: 9)]], [1])
   expect matching.workshop_of == [none, 0]
+}
+
+test "a promise beats a better rank and a better ticket, whoever proposes first" {
+  promised = [to(0, rank: 2, ticket: 9, is_promised: true)]
+  favorite = [to(0, rank: 1, ticket: 0)]
+  expect deferred_acceptance([promised, favorite], [1]).workshop_of == [0, none]
+  expect deferred_acceptance([favorite, promised], [1]).workshop_of == [none, 0]
 }
 
 test "where the two sides disagree, the applicants get their way" {

@@ -7,6 +7,12 @@ pub data Outcome {
   vacancies: List<Vacancy>,
 }
 
+// What a later round gives back.
+pub data LaterOutcome {
+  // Those who have withdrawn have no entry among its placements.
+  outcome: Outcome,
+}
+
 // Where one applicant goes, and why they don't go anywhere better.
 pub data Placement {
   applicant: Int,

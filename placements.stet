@@ -2,8 +2,8 @@
 
 must only panic explicitly
 
-import ./outcome { Outcome }
-import ./rankings { Applicant, Problem, Workshop }
+import ./outcome { LaterOutcome, Outcome }
+import ./rankings { Applicant, Problem, Promise, Workshop }
 import ./round
 import ./rules
 
@@ -42,9 +42,29 @@ export fn place(applicants: [Applicant], workshops: [Workshop], seed: u64) -> Ou
   sorted_applicants = rankings.applicants_by_id(applicants)
   sorted_workshops = rankings.workshops_by_id(workshops)
   proof rankings.stays_valid(applicants, workshops, sorted_applicants, sorted_workshops)
-  decided = round.decide(sorted_applicants, sorted_workshops, seed)
+  decided = round.decide(sorted_applicants, sorted_workshops, [], seed)
   spec sorted = rules.Listing { applicants: sorted_applicants, workshops: sorted_workshops }
   spec given = rules.Listing { applicants, workshops }
   proof rules.stays_best_in_any_order(sorted, given, decided.placements, seed)
   decided
+}
+
+// Runs a round after the letters have gone out, with both sides as they now stand. A workshop takes
+// those it promised before anyone else, and an applicant takes their promised workshop before any
+// other of equal rank. The rest is as in `place`.
+export fn place_later(
+  applicants: [Applicant],
+  workshops: [Workshop],
+  seed: u64,
+  promises: [Promise],
+  withdrawn: [Int],
+) -> LaterOutcome fails Problem {
+  rankings.check_later(applicants, workshops, promises, withdrawn)
+
+  // The workshops may still rank someone who has withdrawn, who now never proposes to them.
+  gone = Set.of(withdrawn)
+  staying = rankings.applicants_by_id(applicants).filter(applicant => not gone.has(applicant.id))
+  LaterOutcome {
+    outcome: round.decide(staying, rankings.workshops_by_id(workshops), promises, seed),
+  }
 }

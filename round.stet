@@ -5,11 +5,16 @@ part proofs/best_place, proofs/round
 import ./draw
 import ./matching { Matching, Proposal, Rival, Seat, Standing, deferred_acceptance }
 import ./outcome { Miss, Outcome, Placement, Reason, Vacancy, explain }
-import ./rankings { Applicant, Choice, Workshop }
+import ./rankings { Applicant, Choice, Promise, Workshop }
 import ./rules { applicant_prefers, prefers, rank_in, seats_taken }
 
-// Takes a valid round, with both sides in order of ID.
-pub fn decide(applicants: [Applicant], workshops: [Workshop], seed: u64) -> Outcome {
+// Takes a valid round, with both sides in order of ID. A first round has no promises.
+pub fn decide(
+  applicants: [Applicant],
+  workshops: [Workshop],
+  promises: [Promise],
+  seed: u64,
+) -> Outcome {
   proved require rankings.is_valid(applicants, workshops)
   proved require every j in 0..applicants.size {
     every i in 0..j { applicants[i].id <= applicants[j].id }
@@ -32,11 +37,12 @@ pub fn decide(applicants: [Applicant], workshops: [Workshop], seed: u64) -> Outc
   claim never panics
 
   directory = Directory.of(workshops)
+  promised = Map.of(promises, promise => (promise.applicant, promise.workshop))
   var proposals = List<List<Proposal>>()
   for at, applicant in applicants {
     invariant proposals.size == at
 
-    proposals.push(proposals_of(applicant, workshops, directory, seed))
+    proposals.push(proposals_of(applicant, promised.get(applicant.id), workshops, directory, seed))
   }
 
   matched = deferred_acceptance(proposals, workshops.map(workshop => workshop.openings))
@@ -99,6 +105,7 @@ fn Directory.position_of(self, workshop: Int) -> Size {
 // An applicant proposes only to the workshops that listed them too.
 fn proposals_of(
   applicant: Applicant,
+  promised: Int?,
   workshops: [Workshop],
   directory: Directory,
   seed: u64,
@@ -110,7 +117,7 @@ fn proposals_of(
   claim never panics
 
   ticket = draw.applicant_ticket(seed, applicant.id)
-  choices = best_first(applicant, seed)
+  choices = best_first(applicant, promised, seed)
   var proposals = List<Proposal>()
   for at, choice in choices {
     invariant every proposal in proposals { is_proposal_of(proposal, applicant, workshops, seed) }
@@ -131,14 +138,15 @@ fn proposals_of(
 
     workshop = directory.position_of(choice.id)
     rank = directory.ranks[workshop].get(applicant.id) else continue
-    proposals.push(Proposal { workshop, standing: Standing { rank, ticket } })
+    standing = Standing { lacks_promise: promised != choice.id, rank, ticket }
+    proposals.push(Proposal { workshop, standing })
   }
 
   proposals
 }
 
-// The applicant's choices, with their ties broken by the draw.
-fn best_first(applicant: Applicant, seed: u64) -> List<Choice> {
+// The applicant's choices, with their ties broken by their promise and then by the draw.
+fn best_first(applicant: Applicant, promised: Int?, seed: u64) -> List<Choice> {
   proved require applicant.ranking.all_distinct(choice => choice.id)
   claim every choice in result { applicant.ranking.has(choice) }
   claim every choice in applicant.ranking { result.has(choice) }
@@ -152,7 +160,7 @@ fn best_first(applicant: Applicant, seed: u64) -> List<Choice> {
     (choice, draw.workshop_ticket(seed, applicant.id, choice.id))
   })
 
-  drawn.sort_by(((choice, ticket)) => (choice.rank, ticket, choice.id))
+  drawn.sort_by(((choice, ticket)) => (choice.rank, promised != choice.id, ticket, choice.id))
   drawn.map(((choice, _)) => choice)
 }
 

@@ -1,0 +1,155 @@
+// Later rounds. The numbered cases are the owner's. With their seed, applicant 3 has a better
+// ticket than 1, and 1 than 2.
+
+import ../helpers { applicant_with, promise_of, workshop_with }
+import ../outcome { LaterOutcome, Reason }
+import ../placements { place, place_later }
+import ../rankings { Applicant, Problem, Promise, Workshop }
+
+data Round {
+  applicants: List<Applicant>,
+  workshops: List<Workshop>,
+  promises: List<Promise> = [],
+  withdrawn: List<Int> = [],
+}
+
+fn Round.run(self) -> LaterOutcome fails Problem {
+  place_later(@applicants, @workshops, 2027, @promises, @withdrawn)
+}
+
+fn LaterOutcome.places(self) -> List<(Int, Int?)> {
+  @outcome.placements.map(placement => (placement.applicant, placement.workshop))
+}
+
+// Everyone's misses, each as an applicant, a workshop and a reason.
+fn LaterOutcome.misses(self) -> List<(Int, Int, Reason)> {
+  @outcome.placements.flat_map(placement => {
+    placement.misses.map(miss => (placement.applicant, miss.workshop, miss.reason))
+  })
+}
+
+fn LaterOutcome.vacancies(self) -> List<(Int, Int)> {
+  @outcome.vacancies.map(vacancy => (vacancy.workshop, vacancy.seats))
+}
+
+fn chain() -> Round {
+  Round {
+    applicants: [
+      applicant_with(1, [[10]]),
+      applicant_with(2, [[10], [20]]),
+      applicant_with(3, [[20]]),
+    ],
+    workshops: [workshop_with(10, 1, [[1], [2]]), workshop_with(20, 1, [[2], [3]])],
+    promises: [promise_of(1, 10), promise_of(2, 20)],
+    withdrawn: [1],
+  }
+}
+
+test "case 2: a withdrawal frees a chain" {
+  later = chain().run()
+  expect later.places() == [(2, 10), (3, 20)]
+  expect later.misses() == [] and later.vacancies() == []
+}
+
+test "case 4: no move sideways" {
+  var round = Round {
+    applicants: [applicant_with(1, [[10, 20]])],
+    workshops: [workshop_with(10, 1, [[1]]), workshop_with(20, 1, [[1]])],
+  }
+
+  drawn = round.run()
+  expect drawn.places() == [(1, 10)]
+  expect drawn.misses() == [] and drawn.vacancies() == [(20, 1)]
+
+  round.promises = [promise_of(1, 20)]
+  kept = round.run()
+  expect kept.places() == [(1, 20)]
+  expect kept.misses() == [] and kept.vacancies() == [(10, 1)]
+
+  round.workshops[1].openings = 0
+  moved = round.run()
+  expect moved.places() == [(1, 10)]
+  expect moved.misses() == [] and moved.vacancies() == []
+}
+
+test "case 5: one side stops listing the other" {
+  var round = Round {
+    applicants: [applicant_with(1, [[10], [20]])],
+    workshops: [workshop_with(10, 1, []), workshop_with(20, 1, [[1]])],
+    promises: [promise_of(1, 10)],
+  }
+
+  dropped = round.run()
+  expect dropped.places() == [(1, 20)]
+  expect dropped.misses() == [(1, 10, :not_listed)] and dropped.vacancies() == [(10, 1)]
+
+  round.applicants[0] = applicant_with(1, [[20]])
+  round.workshops[0] = workshop_with(10, 1, [[1]])
+  left = round.run()
+  expect left.places() == [(1, 20)]
+  expect left.misses() == [] and left.vacancies() == [(10, 1)]
+}
+
+test "case 6: a swap, and what stops it" {
+  var round = Round {
+    applicants: [applicant_with(1, [[20], [10]]), applicant_with(2, [[10], [20]])],
+    workshops: [workshop_with(10, 1, [[1], [2]]), workshop_with(20, 1, [[2], [1]])],
+    promises: [promise_of(1, 10), promise_of(2, 20)],
+  }
+
+  swapped = round.run()
+  expect swapped.places() == [(1, 20), (2, 10)]
+  expect swapped.misses() == [] and swapped.vacancies() == []
+
+  round.applicants.push(applicant_with(3, [[10]]))
+  round.workshops[0] = workshop_with(10, 1, [[1], [3], [2]])
+  stopped = round.run()
+  expect stopped.places() == [(1, 10), (2, 20), (3, none)]
+  expect stopped.misses() == [(1, 20, :outranked), (2, 10, :outranked), (3, 10, :outranked)]
+  expect stopped.vacancies() == []
+}
+
+fn chain_with(promises: [Promise] = [], withdrawn: [Int] = []) -> Round {
+  var round = chain()
+  round.promises.extend(promises)
+  round.withdrawn.extend(withdrawn)
+  round
+}
+
+test "case 7: mistakes" {
+  expect chain_with([promise_of(9, 10)]).run() fails :unknown_promised_applicant(9, 10)
+  expect chain_with([promise_of(3, 30)]).run() fails :unknown_promised_workshop(3, 30)
+  expect chain_with([promise_of(2, 20)]).run() fails :promised_twice(2)
+  expect chain_with(withdrawn: [9]).run() fails :unknown_withdrawal(9)
+  expect chain_with(withdrawn: [1]).run() fails :withdrawn_twice(1)
+
+  var round = chain()
+  round.applicants[0] = applicant_with(1, [[10], [30]])
+  expect round.run() fails :unknown_workshop(1, 30)
+}
+
+test "case 8: nothing promised" {
+  round = Round {
+    applicants: [1, 2].map(id => applicant_with(id, [[10], [20]])),
+    workshops: [workshop_with(10, 1, [[1, 2]]), workshop_with(20, 2, [[2]])],
+  }
+
+  later = round.run()
+  expect later.places() == [(1, 10), (2, 20)]
+  expect later.misses() == [(2, 10, :lost_draw)] and later.vacancies() == [(20, 1)]
+  expect later.outcome == place(round.applicants, round.workshops, 2027)
+}
+
+test "a promise beats a late favorite, but only at its own workshop" {
+  round = Round {
+    applicants: [
+      applicant_with(1, [[20], [10]]),
+      applicant_with(2, [[10]]),
+      applicant_with(3, [[20]]),
+    ],
+    workshops: [workshop_with(10, 1, [[2], [1]]), workshop_with(20, 1, [[3], [1]])],
+    promises: [promise_of(1, 10)],
+  }
+
+  expect round.run().places() == [(1, 10), (2, none), (3, 20)]
+}
