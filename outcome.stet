@@ -37,6 +37,9 @@ pub type Reason =
   | no_openings
   // The applicant isn't in the workshop's ranking.
   | not_listed
+  // The applicant has no promise there, and the workshop got someone whom it had promised and
+  // doesn't rank above the applicant. Only a later round gives this.
+  | promised
   // The workshop is full, and ranked everyone that it got above the applicant.
   | outranked
   // The workshop is full, and the applicant tied with someone who got in by the draw.
@@ -45,6 +48,7 @@ pub type Reason =
 pub table explain(reason: Reason) -> Str {
   :no_openings => "This workshop had no openings this time."
   :not_listed  => "A placement needs both sides to list each other, and this workshop didn't list you."
+  :promised    => "This workshop is full, and had already promised a seat to someone else."
   :outranked   => "This workshop listed you, but its seats went to applicants it preferred."
   :lost_draw   => "You tied for a seat at this workshop, and the draw went to someone else."
 }

@@ -62,7 +62,8 @@ pub fn decide(
     }
 
     workshop = matched.workshop_of[at].map(position => workshops[position].id)
-    misses = misses_of(applicant, workshop, workshops, directory, matched)
+    misses =
+      misses_of(applicant, promised.get(applicant.id), workshop, workshops, directory, matched)
     placements.push(Placement { applicant: applicant.id, workshop, misses })
   }
 
@@ -166,6 +167,7 @@ fn best_first(applicant: Applicant, promised: Int?, seed: u64) -> List<Choice> {
 
 fn misses_of(
   applicant: Applicant,
+  promised: Int?,
   got: Int?,
   workshops: [Workshop],
   directory: Directory,
@@ -189,7 +191,8 @@ fn misses_of(
 
     position = directory.position_of(choice.id)
     rank = directory.ranks[position].get(applicant.id)
-    reason = reason_for(workshops[position].openings, rank, matched.seats[position])
+    lacks_promise = promised != choice.id
+    reason = reason_for(workshops[position].openings, rank, lacks_promise, matched.seats[position])
     misses.push(Miss { workshop: choice.id, reason, explanation: explain(reason) })
   }
 
@@ -221,12 +224,17 @@ fn higher_choices(ranking: [Choice], got: Int?) -> List<Choice> {
 
 // Why a workshop that gave someone this rank, or none, didn't take them. It goes by the final
 // seats, since someone who lost a draw along the way may have been outranked in the end anyway.
-fn reason_for(openings: Int, rank: Int?, seats: [Seat]) -> Reason {
+fn reason_for(openings: Int, rank: Int?, lacks_promise: Bool, seats: [Seat]) -> Reason {
   claim fits_seats(result, openings, rank, seats)
 
   if openings == 0 { return :no_openings }
-  if rank is none { return :not_listed }
-  if seats.any(seat => seat.standing.rank == rank) { :lost_draw } else { :outranked }
+  own = rank else return :not_listed
+  if lacks_promise
+      and seats.any(seat => not seat.standing.lacks_promise and seat.standing.rank >= own) {
+    return :promised
+  }
+
+  if seats.any(seat => seat.standing.rank == own) { :lost_draw } else { :outranked }
 }
 
 fn vacancies_of(workshops: [Workshop], matched: Matching) -> List<Vacancy> {

@@ -269,7 +269,7 @@ pub spec fn is_true(
   rank = rank_in(workshop.ranking, applicant) else return reason is :not_listed
   is_full = seats_taken(workshop.id, placements) == workshop.openings
   match reason {
-    :no_openings | :not_listed => false
+    :no_openings | :not_listed | :promised => false
     :outranked => is_full and every other in placements {
       if other.workshop == workshop.id { prefers(workshop.ranking, other.applicant, applicant) }
     }

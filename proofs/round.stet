@@ -260,6 +260,7 @@ spec fn fits_seats(reason: Reason, openings: Int, rank: Int?, seats: [Seat]) -> 
   match reason {
     :no_openings => openings == 0
     :not_listed => openings != 0 and rank is none
+    :promised => false
     :outranked => openings != 0
       and rank is not none
       and every seat in seats { seat.standing.rank != rank }

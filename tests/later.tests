@@ -32,6 +32,30 @@ fn LaterOutcome.vacancies(self) -> List<(Int, Int)> {
   @outcome.vacancies.map(vacancy => (vacancy.workshop, vacancy.seats))
 }
 
+fn two_for_one_seat(tiers: [List<Int>], promised: Int) -> Round {
+  Round {
+    applicants: [1, 2].map(id => applicant_with(id, [[10]])),
+    workshops: [workshop_with(10, 1, tiers)],
+    promises: [promise_of(promised, 10)],
+  }
+}
+
+test "case 1: a late favorite" {
+  favorite = two_for_one_seat([[2], [1]], promised: 1).run()
+  expect favorite.places() == [(1, 10), (2, none)]
+  expect favorite.misses() == [(2, 10, :promised)] and favorite.vacancies() == []
+  expect favorite.outcome.placements[1].misses[0].explanation
+    == "This workshop is full, and had already promised a seat to someone else."
+
+  second = two_for_one_seat([[1], [2]], promised: 1).run()
+  expect second.places() == [(1, 10), (2, none)]
+  expect second.misses() == [(2, 10, :outranked)] and second.vacancies() == []
+
+  tied = two_for_one_seat([[1, 2]], promised: 2).run()
+  expect tied.places() == [(1, none), (2, 10)]
+  expect tied.misses() == [(1, 10, :promised)] and tied.vacancies() == []
+}
+
 fn chain() -> Round {
   Round {
     applicants: [
@@ -49,6 +73,24 @@ test "case 2: a withdrawal frees a chain" {
   later = chain().run()
   expect later.places() == [(2, 10), (3, 20)]
   expect later.misses() == [] and later.vacancies() == []
+}
+
+test "case 3: a workshop cuts a seat" {
+  round = Round {
+    applicants: [
+      applicant_with(1, [[10]]),
+      applicant_with(2, [[10], [20]]),
+      applicant_with(3, [[10]]),
+      applicant_with(4, [[20]]),
+    ],
+    workshops: [workshop_with(10, 1, [[3], [1, 2]]), workshop_with(20, 1, [[2], [4]])],
+    promises: [promise_of(1, 10), promise_of(2, 10), promise_of(4, 20)],
+  }
+
+  later = round.run()
+  expect later.places() == [(1, 10), (2, none), (3, none), (4, 20)]
+  expect later.misses() == [(2, 10, :lost_draw), (2, 20, :promised), (3, 10, :promised)]
+  expect later.vacancies() == []
 }
 
 test "case 4: no move sideways" {
@@ -152,4 +194,33 @@ test "a promise beats a late favorite, but only at its own workshop" {
   }
 
   expect round.run().places() == [(1, 10), (2, none), (3, 20)]
+}
+
+test "a promise is the reason before a lost draw, unless its holder is ranked higher" {
+  var round = Round {
+    applicants: [1, 2, 3].map(id => applicant_with(id, [[10]])),
+    workshops: [workshop_with(10, 2, [[1, 3], [2]])],
+    promises: [promise_of(2, 10)],
+  }
+
+  expect round.run().misses() == [(1, 10, :promised)]
+
+  round.workshops[0] = workshop_with(10, 2, [[2], [1, 3]])
+  expect round.run().misses() == [(1, 10, :lost_draw)]
+}
+
+test "a promise isn't blamed once its holder has moved up" {
+  round = Round {
+    applicants: [
+      applicant_with(1, [[10]]),
+      applicant_with(2, [[20], [10]]),
+      applicant_with(3, [[10]]),
+    ],
+    workshops: [workshop_with(10, 1, [[3], [1], [2]]), workshop_with(20, 1, [[2]])],
+    promises: [promise_of(2, 10)],
+  }
+
+  later = round.run()
+  expect later.places() == [(1, none), (2, 20), (3, 10)]
+  expect later.misses() == [(1, 10, :outranked)]
 }
