@@ -11,6 +11,9 @@ pub data Outcome {
 pub data LaterOutcome {
   // Those who have withdrawn have no entry among its placements.
   outcome: Outcome,
+  // One for each applicant whose place differs from their promise, withdrawn or not, in order of
+  // ID.
+  changes: List<Change>,
 }
 
 // Where one applicant goes, and why they don't go anywhere better.
@@ -55,3 +58,24 @@ pub table explain(reason: Reason) -> Str {
 
 // A workshop's unfilled seats.
 pub data Vacancy { workshop: Int, seats: Int }
+
+// Someone who needs a new letter.
+pub data Change {
+  applicant: Int,
+  // This is none if they had no promise.
+  promised: Int?,
+  // Where they go now, or none if they weren't placed or have withdrawn.
+  workshop: Int?,
+  kind: ChangeKind,
+}
+
+// How a place differs from the promise. If several kinds are true, the first is given.
+pub type ChangeKind =
+  // They had no promise.
+  | newly_placed
+  // They withdrew, or no longer list the promised workshop.
+  | gave_up
+  // They rank the new workshop strictly higher.
+  | moved_up
+  // Anything else.
+  | displaced

@@ -2,6 +2,7 @@
 
 must only panic explicitly
 
+import ./changes { changes_of }
 import ./outcome { LaterOutcome, Outcome }
 import ./rankings { Applicant, Problem, Promise, Workshop }
 import ./round
@@ -61,10 +62,12 @@ export fn place_later(
 ) -> LaterOutcome fails Problem {
   rankings.check_later(applicants, workshops, promises, withdrawn)
 
-  // The workshops may still rank someone who has withdrawn, who now never proposes to them.
+  everyone = rankings.applicants_by_id(applicants)
   gone = Set.of(withdrawn)
-  staying = rankings.applicants_by_id(applicants).filter(applicant => not gone.has(applicant.id))
-  LaterOutcome {
-    outcome: round.decide(staying, rankings.workshops_by_id(workshops), promises, seed),
-  }
+
+  // The workshops may still rank someone who has withdrawn, who now never proposes to them.
+  staying = everyone.filter(applicant => not gone.has(applicant.id))
+  decided = round.decide(staying, rankings.workshops_by_id(workshops), promises, seed)
+  changed = changes_of(everyone, promises, gone, decided.placements)
+  LaterOutcome { outcome: decided, changes: changed }
 }

@@ -2,7 +2,7 @@
 // ticket than 1, and 1 than 2.
 
 import ../helpers { applicant_with, promise_of, workshop_with }
-import ../outcome { LaterOutcome, Reason }
+import ../outcome { ChangeKind, LaterOutcome, Reason }
 import ../placements { place, place_later }
 import ../rankings { Applicant, Problem, Promise, Workshop }
 
@@ -32,6 +32,11 @@ fn LaterOutcome.vacancies(self) -> List<(Int, Int)> {
   @outcome.vacancies.map(vacancy => (vacancy.workshop, vacancy.seats))
 }
 
+// Each change as an applicant, its kind, the promised workshop and the new one.
+fn LaterOutcome.letters(self) -> List<(Int, ChangeKind, Int?, Int?)> {
+  @changes.map(change => (change.applicant, change.kind, change.promised, change.workshop))
+}
+
 fn two_for_one_seat(tiers: [List<Int>], promised: Int) -> Round {
   Round {
     applicants: [1, 2].map(id => applicant_with(id, [[10]])),
@@ -54,6 +59,7 @@ test "case 1: a late favorite" {
   tied = two_for_one_seat([[1, 2]], promised: 2).run()
   expect tied.places() == [(1, none), (2, 10)]
   expect tied.misses() == [(1, 10, :promised)] and tied.vacancies() == []
+  expect favorite.changes == [] and second.changes == [] and tied.changes == []
 }
 
 fn chain() -> Round {
@@ -73,6 +79,8 @@ test "case 2: a withdrawal frees a chain" {
   later = chain().run()
   expect later.places() == [(2, 10), (3, 20)]
   expect later.misses() == [] and later.vacancies() == []
+  expect later.letters()
+    == [(1, :gave_up, 10, none), (2, :moved_up, 20, 10), (3, :newly_placed, none, 20)]
 }
 
 test "case 3: a workshop cuts a seat" {
@@ -91,6 +99,7 @@ test "case 3: a workshop cuts a seat" {
   expect later.places() == [(1, 10), (2, none), (3, none), (4, 20)]
   expect later.misses() == [(2, 10, :lost_draw), (2, 20, :promised), (3, 10, :promised)]
   expect later.vacancies() == []
+  expect later.letters() == [(2, :displaced, 10, none)]
 }
 
 test "case 4: no move sideways" {
@@ -102,16 +111,19 @@ test "case 4: no move sideways" {
   drawn = round.run()
   expect drawn.places() == [(1, 10)]
   expect drawn.misses() == [] and drawn.vacancies() == [(20, 1)]
+  expect drawn.letters() == [(1, :newly_placed, none, 10)]
 
   round.promises = [promise_of(1, 20)]
   kept = round.run()
   expect kept.places() == [(1, 20)]
   expect kept.misses() == [] and kept.vacancies() == [(10, 1)]
+  expect kept.changes == []
 
   round.workshops[1].openings = 0
   moved = round.run()
   expect moved.places() == [(1, 10)]
   expect moved.misses() == [] and moved.vacancies() == []
+  expect moved.letters() == [(1, :displaced, 20, 10)]
 }
 
 test "case 5: one side stops listing the other" {
@@ -124,12 +136,14 @@ test "case 5: one side stops listing the other" {
   dropped = round.run()
   expect dropped.places() == [(1, 20)]
   expect dropped.misses() == [(1, 10, :not_listed)] and dropped.vacancies() == [(10, 1)]
+  expect dropped.letters() == [(1, :displaced, 10, 20)]
 
   round.applicants[0] = applicant_with(1, [[20]])
   round.workshops[0] = workshop_with(10, 1, [[1]])
   left = round.run()
   expect left.places() == [(1, 20)]
   expect left.misses() == [] and left.vacancies() == [(10, 1)]
+  expect left.letters() == [(1, :gave_up, 10, 20)]
 }
 
 test "case 6: a swap, and what stops it" {
@@ -142,6 +156,7 @@ test "case 6: a swap, and what stops it" {
   swapped = round.run()
   expect swapped.places() == [(1, 20), (2, 10)]
   expect swapped.misses() == [] and swapped.vacancies() == []
+  expect swapped.letters() == [(1, :moved_up, 10, 20), (2, :moved_up, 20, 10)]
 
   round.applicants.push(applicant_with(3, [[10]]))
   round.workshops[0] = workshop_with(10, 1, [[1], [3], [2]])
@@ -149,6 +164,7 @@ test "case 6: a swap, and what stops it" {
   expect stopped.places() == [(1, 10), (2, 20), (3, none)]
   expect stopped.misses() == [(1, 20, :outranked), (2, 10, :outranked), (3, 10, :outranked)]
   expect stopped.vacancies() == []
+  expect stopped.changes == []
 }
 
 fn chain_with(promises: [Promise] = [], withdrawn: [Int] = []) -> Round {
@@ -179,6 +195,7 @@ test "case 8: nothing promised" {
   later = round.run()
   expect later.places() == [(1, 10), (2, 20)]
   expect later.misses() == [(2, 10, :lost_draw)] and later.vacancies() == [(20, 1)]
+  expect later.letters() == [(1, :newly_placed, none, 10), (2, :newly_placed, none, 20)]
   expect later.outcome == place(round.applicants, round.workshops, 2027)
 }
 
@@ -223,4 +240,30 @@ test "a promise isn't blamed once its holder has moved up" {
   later = round.run()
   expect later.places() == [(1, none), (2, 20), (3, 10)]
   expect later.misses() == [(1, 10, :outranked)]
+}
+
+test "someone who withdraws with no promise gets no letter" {
+  later = chain_with(withdrawn: [3]).run()
+  expect later.places() == [(2, 10)]
+  expect later.letters() == [(1, :gave_up, 10, none), (2, :moved_up, 20, 10)]
+}
+
+test "giving up comes before being displaced, when both sides stop listing each other" {
+  round = Round {
+    applicants: [applicant_with(1, [])],
+    workshops: [workshop_with(10, 0, [])],
+    promises: [promise_of(1, 10)],
+  }
+
+  expect round.run().letters() == [(1, :gave_up, 10, none)]
+}
+
+test "a higher choice is a move up, even if the promise couldn't have been kept" {
+  round = Round {
+    applicants: [applicant_with(1, [[20], [10]])],
+    workshops: [workshop_with(10, 0, []), workshop_with(20, 1, [[1]])],
+    promises: [promise_of(1, 10)],
+  }
+
+  expect round.run().letters() == [(1, :moved_up, 10, 20)]
 }
