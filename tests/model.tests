@@ -1,13 +1,21 @@
-// Compares `place` with a search of every possible assignment, on small rounds that are full of
-// ties. The search knows nothing of deferred acceptance, and shares only the tickets with the code.
+// Compares `place` and `place_later` with a search of every possible assignment, on small rounds
+// that are full of ties. The search knows nothing of deferred acceptance, and shares only the
+// tickets with the code.
 
 import random
 import ../draw
-import ../placements { place }
-import ../rankings { Applicant, Choice, Workshop }
+import ../outcome { LaterOutcome }
+import ../placements { place, place_later }
+import ../rankings { Applicant, Choice, Promise, Workshop }
 
 // An applicant's ID and a workshop's ID are their positions here.
-data Round { applicants: List<Applicant>, workshops: List<Workshop>, seed: u64 }
+data Round {
+  applicants: List<Applicant>,
+  workshops: List<Workshop>,
+  seed: u64,
+  promises: List<Promise> = [],
+  withdrawn: List<Int> = [],
+}
 
 fn made_up_ranking(edit rng: random.Rng, others: Int) -> List<Choice> {
   var ranking = List<Choice>()
@@ -35,27 +43,65 @@ fn made_up_round(seed: u64) -> Round {
   round
 }
 
+// The promises take no notice of the rankings or the openings, so many can't be kept.
+fn made_up_later_round(seed: u64) -> Round {
+  var round = made_up_round(seed), rng = random.new(~seed)
+  for applicant in 0..round.applicants.size {
+    if rng.below(2) == 0 {
+      round.promises.push(Promise { applicant, workshop: rng.below(3) })
+    }
+
+    if rng.below(8) == 0 { round.withdrawn.push(applicant) }
+  }
+
+  round
+}
+
+fn Round.run_later(self) -> LaterOutcome {
+  place_later(@applicants, @workshops, @seed, @promises, @withdrawn)
+}
+
+// Each applicant's workshop, or none if they weren't placed or have withdrawn.
+fn Round.later_places(self) -> List<Int?> {
+  var places = List<Int?>.filled(@applicants.size, none)
+  for placement in @run_later().outcome.placements {
+    places[placement.applicant] = placement.workshop
+  }
+
+  places
+}
+
+// Those with a promise are in the first group.
+fn Round.group(self, applicant: Int, workshop: Int) -> Int {
+  if @promises.has(Promise { applicant, workshop }) { 1 } else { 2 }
+}
+
 fn rank_in(ranking: [Choice], id: Int) -> Int {
   ranking.first_where(choice => choice.id == id)?.rank else panic("{id} isn't listed")
 }
 
-// Whether the applicant prefers `one` to `other`, once the draw has broken their ties.
+// Whether the applicant prefers `one` to `other`, once their ties are broken.
 fn Round.applicant_prefers(self, applicant: Int, one: Int?, other: Int?) -> Bool {
   first = one else return false
   second = other else return true
   ranking = @applicants[applicant].ranking
-  (rank_in(ranking, first), draw.workshop_ticket(@seed, applicant, first))
-    < (rank_in(ranking, second), draw.workshop_ticket(@seed, applicant, second))
+  (rank_in(ranking, first), @group(applicant, first), draw.workshop_ticket(@seed, applicant, first))
+    < (
+      rank_in(ranking, second),
+      @group(applicant, second),
+      draw.workshop_ticket(@seed, applicant, second),
+    )
 }
 
 fn Round.workshop_prefers(self, workshop: Int, one: Int, other: Int) -> Bool {
   ranking = @workshops[workshop].ranking
-  (rank_in(ranking, one), draw.applicant_ticket(@seed, one))
-    < (rank_in(ranking, other), draw.applicant_ticket(@seed, other))
+  (@group(one, workshop), rank_in(ranking, one), draw.applicant_ticket(@seed, one))
+    < (@group(other, workshop), rank_in(ranking, other), draw.applicant_ticket(@seed, other))
 }
 
 // The workshops that the applicant listed and that listed them.
 fn Round.options(self, applicant: Int) -> List<Int> {
+  if @withdrawn.has(applicant) { return [] }
   @applicants[applicant].ranking.map(choice => choice.id).filter(workshop => {
     @workshops[workshop].ranking.any(choice => choice.id == applicant)
   })
@@ -93,24 +139,39 @@ fn Round.is_stable(self, assignment: [Int?]) -> Bool {
   true
 }
 
+// Returns how many stable assignments there are.
+fn Round.expect_best(self, placed: [Int?]) -> Int {
+  stable = @assignments().filter(assignment => @is_stable(assignment))
+  expect stable.has(placed)
+  for other in stable {
+    for applicant, got in placed {
+      expect not @applicant_prefers(applicant, other[applicant], got)
+    }
+  }
+
+  stable.size
+}
+
 test "each applicant gets the best place that any stable assignment gives them" {
   var rounds_with_a_choice = 0
   for seed in 0..3000 {
     round = made_up_round(u64(seed))
     placed =
       place(round.applicants, round.workshops, round.seed).placements.map(one => one.workshop)
-    stable = round.assignments().filter(assignment => round.is_stable(assignment))
-    expect stable.has(placed)
-    for other in stable {
-      for applicant, got in placed {
-        expect not round.applicant_prefers(applicant, other[applicant], got)
-      }
-    }
-
-    if stable.size > 1 { rounds_with_a_choice += 1 }
+    if round.expect_best(placed) > 1 { rounds_with_a_choice += 1 }
   }
 
   // A round with only one stable assignment doesn't show which side proposed.
+  expect rounds_with_a_choice >= 50
+}
+
+test "so does each applicant in a later round" {
+  var rounds_with_a_choice = 0
+  for seed in 0..3000 {
+    round = made_up_later_round(u64(seed))
+    if round.expect_best(round.later_places()) > 1 { rounds_with_a_choice += 1 }
+  }
+
   expect rounds_with_a_choice >= 50
 }
 
@@ -123,4 +184,40 @@ test "shuffling the sign-ups and the lines of each ranking changes nothing" (see
   for edit workshop in shuffled.workshops { rng.shuffle(edit workshop.ranking) }
   expect place(shuffled.applicants, shuffled.workshops, seed)
     == place(round.applicants, round.workshops, seed)
+}
+
+test "shuffling the promises and withdrawals changes nothing" (seed: u64) {
+  round = made_up_later_round(seed)
+  var rng = random.new(seed), shuffled = copy round
+  rng.shuffle(edit shuffled.applicants)
+  rng.shuffle(edit shuffled.promises)
+  rng.shuffle(edit shuffled.withdrawn)
+  expect shuffled.run_later() == round.run_later()
+}
+
+test "withdrawing is the same to everyone else as never having applied" (seed: u64) {
+  round = made_up_later_round(seed)
+  var without = Round { ..round, withdrawn: [] }
+  without.applicants.retain(applicant => not round.withdrawn.has(applicant.id))
+  without.promises.retain(promise => not round.withdrawn.has(promise.applicant))
+  for edit workshop in without.workshops {
+    workshop.ranking.retain(choice => not round.withdrawn.has(choice.id))
+  }
+
+  var later = round.run_later()
+  later.changes.retain(change => not round.withdrawn.has(change.applicant))
+  expect later == without.run_later()
+}
+
+test "round after round, no late applicant costs anyone their place" (seed: u64) {
+  var round = made_up_round(seed)
+  round.withdrawn = round.applicants.map(applicant => applicant.id)
+  while round.withdrawn.pop() is not none {
+    round.seed +%= 1
+    later = round.run_later()
+    expect later.changes.all(change => change.kind is :newly_placed | :moved_up)
+    round.promises = later.outcome.placements.filter_map(placement => {
+      Promise { applicant: placement.applicant, workshop: try placement.workshop }
+    })
+  }
 }
