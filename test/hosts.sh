@@ -7,3 +7,4 @@ cd hosts/go
 go vet .
 go test -count=1 .
 go run . | grep -q '^Dear Ada, you have a place at Rye Street Bakery'
+go run . | grep -q '^Dear Finn, you have a place at Spoke & Chain'

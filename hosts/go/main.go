@@ -1,4 +1,5 @@
-// Letters places some made-up apprentices, and prints a letter for each.
+// Letters places some made-up apprentices, and prints a letter for each. Then it runs a later
+// round, and prints the new letters.
 // The names stay here, and the library sees only ID numbers.
 package main
 
@@ -8,14 +9,15 @@ import (
 	"io"
 	"log"
 	"os"
+	"slices"
 
 	"stet/placements"
 )
 
-const ada, ben, cleo, dev, edith = 1, 2, 3, 4, 5
+const ada, ben, cleo, dev, edith, finn = 1, 2, 3, 4, 5, 6
 const bakery, cabinets, bikes, pottery = 10, 20, 30, 40
 
-var applicantNames = map[int]string{ada: "Ada", ben: "Ben", cleo: "Cleo", dev: "Dev", edith: "Edith"}
+var applicantNames = map[int]string{ada: "Ada", ben: "Ben", cleo: "Cleo", dev: "Dev", edith: "Edith", finn: "Finn"}
 
 var workshopNames = map[int]string{
 	bakery:   "Rye Street Bakery",
@@ -43,8 +45,9 @@ var workshops = []placements.Workshop{
 }
 
 func main() {
-	// The default suits only made-up applicants. A real round needs a random seed (see README.md).
+	// The defaults suit only made-up applicants. Each real round needs a random seed (see README.md).
 	seed := flag.Uint64("seed", 2027, "decides the draw that breaks ties")
+	laterSeed := flag.Uint64("later-seed", 2028, "decides the later round's draw")
 	flag.Parse()
 
 	outcome, err := placements.Place(applicants, workshops, *seed)
@@ -52,13 +55,73 @@ func main() {
 		log.Fatal(err)
 	}
 	printOutcome(os.Stdout, outcome)
+
+	later, err := placeLater(outcome, *laterSeed)
+	if err != nil {
+		log.Fatal(err)
+	}
+	fmt.Println("\nLater, Cleo withdraws and Finn applies.")
+	printChanges(os.Stdout, later)
+}
+
+// The bakery would now rather have Finn than anyone, but it has given its word.
+func placeLater(first placements.Outcome, seed uint64) (placements.LaterOutcome, error) {
+	late := placements.Applicant{ID: finn, Ranking: ranking{{ID: bakery, Rank: 1}, {ID: bikes, Rank: 2}}}
+	workshopsNow := slices.Clone(workshops)
+	for at, workshop := range workshopsNow {
+		if workshop.ID == bakery || workshop.ID == bikes {
+			workshopsNow[at].Ranking = append(ranking{{ID: finn, Rank: 0}}, workshop.Ranking...)
+		}
+	}
+
+	// Cleo stays among the applicants, and in the rankings and promises.
+	applicantsNow := append(slices.Clone(applicants), late)
+	return placements.PlaceLater(applicantsNow, workshopsNow, seed, promisesOf(first), []int{cleo})
+}
+
+// One round's placements are the next one's promises.
+func promisesOf(outcome placements.Outcome) (promises []placements.Promise) {
+	for _, placement := range outcome.Placements {
+		if placement.Workshop != nil {
+			promises = append(promises, placements.Promise{Applicant: placement.Applicant, Workshop: *placement.Workshop})
+		}
+	}
+	return promises
+}
+
+func printChanges(out io.Writer, later placements.LaterOutcome) {
+	placementOf := map[int]placements.Placement{}
+	for _, placement := range later.Outcome.Placements {
+		placementOf[placement.Applicant] = placement
+	}
+	for _, change := range later.Changes {
+		name := applicantNames[change.Applicant]
+		fmt.Fprintf(out, "[%s: %s, from %s to %s]\n", name, change.Kind, nameOf(change.Promised), nameOf(change.Workshop))
+		if placement, isStaying := placementOf[change.Applicant]; isStaying {
+			printLetter(out, placement)
+		} else {
+			fmt.Fprintf(out, "Dear %s, thank you for telling us that you've withdrawn.\n", name)
+		}
+	}
+	printVacancies(out, later.Outcome.Vacancies)
+}
+
+func nameOf(workshop *int) string {
+	if workshop == nil {
+		return "no place"
+	}
+	return workshopNames[*workshop]
 }
 
 func printOutcome(out io.Writer, outcome placements.Outcome) {
 	for _, placement := range outcome.Placements {
 		printLetter(out, placement)
 	}
-	for _, vacancy := range outcome.Vacancies {
+	printVacancies(out, outcome.Vacancies)
+}
+
+func printVacancies(out io.Writer, vacancies []placements.Vacancy) {
+	for _, vacancy := range vacancies {
 		fmt.Fprintf(out, "Unfilled seats at %s: %d\n", workshopNames[vacancy.Workshop], vacancy.Seats)
 	}
 }

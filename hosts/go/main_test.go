@@ -28,6 +28,27 @@ func Example() {
 	// Unfilled seats at Spoke & Chain: 1
 }
 
+func Example_later() {
+	first, err := placements.Place(applicants, workshops, 2027)
+	if err != nil {
+		panic(err)
+	}
+	later, err := placeLater(first, 2028)
+	if err != nil {
+		panic(err)
+	}
+	printChanges(os.Stdout, later)
+	// Output:
+	// [Cleo: gave_up, from Dovetail Cabinets to no place]
+	// Dear Cleo, thank you for telling us that you've withdrawn.
+	// [Dev: moved_up, from Spoke & Chain to Dovetail Cabinets]
+	// Dear Dev, you have a place at Dovetail Cabinets.
+	// [Finn: newly_placed, from no place to Spoke & Chain]
+	// Dear Finn, you have a place at Spoke & Chain.
+	//   Rye Street Bakery: This workshop is full, and had already promised a seat to someone else.
+	// Unfilled seats at Spoke & Chain: 1
+}
+
 func TestEmptyRound(t *testing.T) {
 	outcome, err := placements.Place(nil, nil, 0)
 	if err != nil || len(outcome.Placements) != 0 || len(outcome.Vacancies) != 0 {
@@ -53,6 +74,24 @@ func TestErrorsNameTheirIDs(t *testing.T) {
 		placements.ProblemApplicantListedTwice{Workshop: bakery, Applicant: ada}: round(nil, 1, ranking{{ID: ada}, {ID: ada}}),
 	} {
 		if _, err := placements.Place(s.applicants, s.workshops, 2027); !errors.Is(err, want) {
+			t.Errorf("got %#v, want %#v", err, want)
+		}
+	}
+}
+
+func TestLaterErrorsNameTheirIDs(t *testing.T) {
+	type promises = []placements.Promise
+	for want, given := range map[error]struct {
+		promises  promises
+		withdrawn []int
+	}{
+		placements.ProblemUnknownPromisedApplicant{Applicant: finn, Workshop: bakery}: {promises: promises{{Applicant: finn, Workshop: bakery}}},
+		placements.ProblemUnknownPromisedWorkshop{Applicant: ada, Workshop: 50}:       {promises: promises{{Applicant: ada, Workshop: 50}}},
+		placements.ProblemPromisedTwice{Applicant: ada}:                               {promises: promises{{Applicant: ada, Workshop: bakery}, {Applicant: ada, Workshop: bikes}}},
+		placements.ProblemUnknownWithdrawal{Applicant: finn}:                          {withdrawn: []int{finn}},
+		placements.ProblemWithdrawnTwice{Applicant: ada}:                              {withdrawn: []int{ada, ada}},
+	} {
+		if _, err := placements.PlaceLater(applicants, workshops, 2027, given.promises, given.withdrawn); !errors.Is(err, want) {
 			t.Errorf("got %#v, want %#v", err, want)
 		}
 	}
