@@ -60,8 +60,8 @@ func TestEmptyRound(t *testing.T) {
 func TestErrorsNameTheirIDs(t *testing.T) {
 	round := func(byAda ranking, openings int, byBakery ranking) spring {
 		return spring{
-			[]placements.Applicant{{ID: ada, Ranking: byAda}},
-			[]placements.Workshop{{ID: bakery, Openings: openings, Ranking: byBakery}},
+			applicants: []placements.Applicant{{ID: ada, Ranking: byAda}},
+			workshops:  []placements.Workshop{{ID: bakery, Openings: openings, Ranking: byBakery}},
 		}
 	}
 	for want, s := range map[error]spring{

@@ -32,19 +32,42 @@ func bestFirst(list ranking, ticketOf func(id int) uint64) (ids []int) {
 	return ids
 }
 
+func (s spring) isPromised(applicant, workshop int) bool {
+	promised, hasPromise := s.promised[applicant]
+	return hasPromise && promised == workshop
+}
+
+// Moves some of the IDs to the front, and keeps the order within both groups.
+func putFirst(ids []int, isFirst func(id int) bool) []int {
+	var first, rest []int
+	for _, id := range ids {
+		if isFirst(id) {
+			first = append(first, id)
+		} else {
+			rest = append(rest, id)
+		}
+	}
+	return append(first, rest...)
+}
+
 // Everyone asks their best remaining choice at once, and crosses it off if they're turned down.
 // Returns each workshop's apprentices.
 func (s spring) matchPlainly(seed uint64) map[int][]int {
 	remaining, favorites := map[int][]int{}, map[int][]int{}
 	for _, applicant := range s.applicants {
-		remaining[applicant.ID] = bestFirst(applicant.Ranking, func(id int) uint64 {
+		drawn := bestFirst(applicant.Ranking, func(id int) uint64 {
 			return ticket("%d applicant %d workshop %d", seed, applicant.ID, id)
 		})
+		choices := putFirst(drawn, func(id int) bool { return s.isPromised(applicant.ID, id) })
+		rankOf := func(id int) int { rank, _ := rankIn(applicant.Ranking, id); return rank }
+		slices.SortStableFunc(choices, func(a, b int) int { return cmp.Compare(rankOf(a), rankOf(b)) })
+		remaining[applicant.ID] = choices
 	}
 	for _, workshop := range s.workshops {
-		favorites[workshop.ID] = bestFirst(workshop.Ranking, func(id int) uint64 {
+		drawn := bestFirst(workshop.Ranking, func(id int) uint64 {
 			return ticket("%d applicant %d", seed, id)
 		})
+		favorites[workshop.ID] = putFirst(drawn, func(id int) bool { return s.isPromised(id, workshop.ID) })
 	}
 
 	for {
@@ -68,17 +91,23 @@ func (s spring) matchPlainly(seed uint64) map[int][]int {
 	}
 }
 
-func missOf(applicant int, workshop placements.Workshop, taken []int) placements.Miss {
+func (s spring) missOf(applicant int, workshop placements.Workshop, taken []int) placements.Miss {
 	miss := func(reason placements.Reason, explanation string) placements.Miss {
 		return placements.Miss{Workshop: workshop.ID, Reason: reason, Explanation: explanation}
 	}
 	rank, listed := rankIn(workshop.Ranking, applicant)
 	isTied := func(id int) bool { other, _ := rankIn(workshop.Ranking, id); return other == rank }
+	isInByPromise := func(id int) bool {
+		other, _ := rankIn(workshop.Ranking, id)
+		return s.isPromised(id, workshop.ID) && other >= rank
+	}
 	switch {
 	case workshop.Openings == 0:
 		return miss(placements.ReasonNoOpenings, "This workshop had no openings this time.")
 	case !listed:
 		return miss(placements.ReasonNotListed, "A placement needs both sides to list each other, and this workshop didn't list you.")
+	case !s.isPromised(applicant, workshop.ID) && slices.ContainsFunc(taken, isInByPromise):
+		return miss(placements.ReasonPromised, "This workshop is full, and had already promised a seat to someone else.")
 	case !slices.ContainsFunc(taken, isTied):
 		return miss(placements.ReasonOutranked, "This workshop listed you, but its seats went to applicants it preferred.")
 	default:
@@ -87,6 +116,7 @@ func missOf(applicant int, workshop placements.Workshop, taken []int) placements
 }
 
 func (s spring) placePlainly(seed uint64) (outcome placements.Outcome) {
+	s.applicants = slices.DeleteFunc(slices.Clone(s.applicants), func(a placements.Applicant) bool { return s.withdrawn[a.ID] })
 	taken := s.matchPlainly(seed)
 	workshops, placeOf := map[int]placements.Workshop{}, map[int]*int{}
 	for _, workshop := range s.workshops {
@@ -105,7 +135,7 @@ func (s spring) placePlainly(seed uint64) (outcome placements.Outcome) {
 			higher = slices.DeleteFunc(higher, func(choice placements.Choice) bool { return choice.Rank >= got })
 		}
 		for _, id := range bestFirst(higher, func(int) uint64 { return 0 }) {
-			placement.Misses = append(placement.Misses, missOf(applicant.ID, workshops[id], taken[id]))
+			placement.Misses = append(placement.Misses, s.missOf(applicant.ID, workshops[id], taken[id]))
 		}
 		outcome.Placements = append(outcome.Placements, placement)
 	}
@@ -138,8 +168,8 @@ func (s spring) scattered() spring {
 	return s
 }
 
-func (s spring) compareWithPlain(t *testing.T, seed uint64) {
-	got, want := s.place(t, seed), s.placePlainly(seed)
+func (s spring) compareWithPlain(t *testing.T, got placements.Outcome, seed uint64) {
+	want := s.placePlainly(seed)
 	if len(got.Placements) != len(want.Placements) || !slices.Equal(got.Vacancies, want.Vacancies) {
 		t.Fatalf("seed %d: got %d placements and %v, want %d and %v",
 			seed, len(got.Placements), got.Vacancies, len(want.Placements), want.Vacancies)
@@ -162,7 +192,7 @@ func TestAgreesWithPlainVersion(t *testing.T) {
 	} {
 		t.Run(name, func(t *testing.T) {
 			for _, seed := range []uint64{0, 2027, math.MaxUint64} {
-				s.compareWithPlain(t, seed)
+				s.compareWithPlain(t, s.place(t, seed), seed)
 			}
 		})
 	}

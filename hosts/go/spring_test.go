@@ -15,6 +15,9 @@ import (
 type spring struct {
 	applicants []placements.Applicant
 	workshops  []placements.Workshop
+	// Only a later round has these. They go by the applicant's ID.
+	promised  map[int]int
+	withdrawn map[int]bool
 }
 
 // Each applicant lists `listed` workshops, and each of those lists nine in ten of them back.
