@@ -18,6 +18,11 @@ pub data Seat { standing: Standing, applicant: Size }
 
 Seat is Ordered
 
+// The same order as a flat tuple of numbers, which the generated Go compares faster.
+fn Seat.key(self) -> (Int, Int, u64, Size) {
+  (Int(@standing.lacks_promise), @standing.rank, @standing.ticket, @applicant)
+}
+
 pub data Matching {
   // For each applicant, how many of their proposals have been turned down.
   refusals: List<Size>,
@@ -114,7 +119,7 @@ fn Matching.propose(
   }
 
   var refused = applicant
-  if seats.find_max_by(seat => seat) is some(weakest) and wanted < seats[weakest] {
+  if seats.find_max_by(seat => seat.key()) is some(weakest) and wanted < seats[weakest] {
     refused = replace(edit seats[weakest], wanted).applicant
     @workshop_of[refused] = none
     @workshop_of[applicant] = workshop

@@ -47,6 +47,7 @@ pub fn decide(
 
   matched = deferred_acceptance(proposals, workshops.map(workshop => workshop.openings))
 
+  worst_promised = matched.seats.map(seats => worst_promised_rank(seats))
   var placements = List<Placement>()
   for at, applicant in applicants {
     invariant placements.size == at
@@ -62,8 +63,15 @@ pub fn decide(
     }
 
     workshop = matched.workshop_of[at].map(position => workshops[position].id)
-    misses =
-      misses_of(applicant, promised.get(applicant.id), workshop, workshops, directory, matched)
+    misses = misses_of(
+      applicant,
+      promised.get(applicant.id),
+      workshop,
+      workshops,
+      directory,
+      matched,
+      worst_promised,
+    )
     placements.push(Placement { applicant: applicant.id, workshop, misses })
   }
 
@@ -172,10 +180,11 @@ fn misses_of(
   workshops: [Workshop],
   directory: Directory,
   matched: Matching,
+  worst_promised: [Int?],
 ) -> List<Miss> {
   proved require directory.describes(workshops), workshops.all_distinct(workshop => workshop.id)
   proved require applicant.ranking.all_distinct(choice => choice.id)
-  proved require matched.seats.size == workshops.size
+  proved require matched.seats.size == workshops.size == worst_promised.size
   proved require every choice in applicant.ranking { directory.positions.has(choice.id) }
   claim are_misses_of(result, applicant, got, workshops, matched.seats)
   claim never panics
@@ -191,8 +200,8 @@ fn misses_of(
 
     position = directory.position_of(choice.id)
     rank = directory.ranks[position].get(applicant.id)
-    lacks_promise = promised != choice.id
-    reason = reason_for(workshops[position].openings, rank, lacks_promise, matched.seats[position])
+    put_ahead = if promised == choice.id { none } else { worst_promised[position] }
+    reason = reason_for(workshops[position].openings, rank, put_ahead, matched.seats[position])
     misses.push(Miss { workshop: choice.id, reason, explanation: explain(reason) })
   }
 
@@ -224,17 +233,18 @@ fn higher_choices(ranking: [Choice], got: Int?) -> List<Choice> {
 
 // Why a workshop that gave someone this rank, or none, didn't take them. It goes by the final
 // seats, since someone who lost a draw along the way may have been outranked in the end anyway.
-fn reason_for(openings: Int, rank: Int?, lacks_promise: Bool, seats: [Seat]) -> Reason {
+// `put_ahead` is the worst rank of anyone whose promise put them ahead of this applicant.
+fn reason_for(openings: Int, rank: Int?, put_ahead: Int?, seats: [Seat]) -> Reason {
   claim fits_seats(result, openings, rank, seats)
 
   if openings == 0 { return :no_openings }
   own = rank else return :not_listed
-  if lacks_promise
-      and seats.any(seat => not seat.standing.lacks_promise and seat.standing.rank >= own) {
-    return :promised
-  }
-
+  if put_ahead is some(worst) and worst >= own { return :promised }
   if seats.any(seat => seat.standing.rank == own) { :lost_draw } else { :outranked }
+}
+
+fn worst_promised_rank(seats: [Seat]) -> Int? {
+  seats.filter(seat => not seat.standing.lacks_promise).map(seat => seat.standing.rank).max()
 }
 
 fn vacancies_of(workshops: [Workshop], matched: Matching) -> List<Vacancy> {
