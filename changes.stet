@@ -2,6 +2,7 @@
 
 import ./outcome { Change, ChangeKind, Placement }
 import ./rankings { Applicant, Choice, Promise }
+import ./round
 
 // Takes all of the applicants in order of ID, whether or not they have withdrawn.
 pub fn changes_of(
@@ -10,7 +11,9 @@ pub fn changes_of(
   withdrawn: Set<Int>,
   placements: [Placement],
 ) -> List<Change> {
-  promised_to = Map.of(promises, promise => (promise.applicant, promise.workshop))
+  proved require promises.all_distinct(promise => promise.applicant)
+
+  promised_to = round.promises_by_applicant(promises)
   places = Map.of(placements, placement => (placement.applicant, placement.workshop))
   var changes = List<Change>()
   for applicant in applicants {

@@ -15,13 +15,16 @@ export fn place(applicants: [Applicant], workshops: [Workshop], seed: u64) -> Ou
     fails Problem {
   claim succeeds == rankings.is_valid(applicants, workshops)
   claim if fails Problem(problem) { rankings.has_mistake(applicants, workshops, problem) }
-  claim if succeeds { rules.is_stable(applicants, workshops, result.placements) }
   claim if succeeds {
-    rules.is_stable_after_draw(applicants, workshops, result.placements, seed)
+    rules.is_stable(applicants, workshops, result.placements, [])
   }
 
   claim if succeeds {
-    rules.is_best_for_applicants(applicants, workshops, result.placements, seed)
+    rules.is_stable_after_draw(applicants, workshops, result.placements, [], seed)
+  }
+
+  claim if succeeds {
+    rules.is_best_for_applicants(applicants, workshops, result.placements, [], seed)
   }
 
   claim if succeeds { rules.covers_everyone(applicants, result.placements) }
@@ -33,7 +36,10 @@ export fn place(applicants: [Applicant], workshops: [Workshop], seed: u64) -> Ou
 
   claim if succeeds { rules.explains_higher_choices(applicants, result.placements) }
   claim if succeeds { rules.lists_misses_in_order(applicants, result.placements) }
-  claim if succeeds { rules.gives_true_reasons(workshops, result.placements, seed) }
+  claim if succeeds {
+    rules.gives_true_reasons(workshops, result.placements, [], seed)
+  }
+
   claim terminates
   claim never panics
 
@@ -44,8 +50,13 @@ export fn place(applicants: [Applicant], workshops: [Workshop], seed: u64) -> Ou
   sorted_workshops = rankings.workshops_by_id(workshops)
   proof rankings.stays_valid(applicants, workshops, sorted_applicants, sorted_workshops)
   decided = round.decide(sorted_applicants, sorted_workshops, [], seed)
-  spec sorted = rules.Listing { applicants: sorted_applicants, workshops: sorted_workshops }
-  spec given = rules.Listing { applicants, workshops }
+  spec sorted = rules.Listing {
+    applicants: sorted_applicants,
+    workshops: sorted_workshops,
+    promises: [],
+  }
+
+  spec given = rules.Listing { applicants, workshops, promises: [] }
   proof rules.stays_best_in_any_order(sorted, given, decided.placements, seed)
   decided
 }
@@ -60,6 +71,22 @@ export fn place_later(
   promises: [Promise],
   withdrawn: [Int],
 ) -> LaterOutcome fails Problem {
+  spec remaining = rules.not_withdrawn(applicants, withdrawn)
+  spec given = rules.Listing { applicants: remaining, workshops, promises }
+
+  claim succeeds == rankings.is_valid_later(applicants, workshops, promises, withdrawn)
+  claim if fails Problem(problem) {
+    rankings.has_later_mistake(applicants, workshops, promises, withdrawn, problem)
+  }
+
+  claim if succeeds {
+    rules.is_stable(remaining, workshops, result.outcome.placements, promises)
+  }
+
+  claim if succeeds { rules.keeps_every_rule(given, result.outcome, seed) }
+  claim terminates
+  claim never panics
+
   rankings.check_later(applicants, workshops, promises, withdrawn)
 
   everyone = rankings.applicants_by_id(applicants)
@@ -67,7 +94,16 @@ export fn place_later(
 
   // The workshops may still rank someone who has withdrawn, who now never proposes to them.
   staying = everyone.filter(applicant => not gone.has(applicant.id))
-  decided = round.decide(staying, rankings.workshops_by_id(workshops), promises, seed)
+  sorted_workshops = rankings.workshops_by_id(workshops)
+  spec sorted = rules.Listing { applicants: staying, workshops: sorted_workshops, promises }
+  proof filter_same(
+    everyone,
+    applicant => not gone.has(applicant.id),
+    applicant => not withdrawn.has(applicant.id),
+  )
+  proof rules.stays_decidable(applicants, workshops, everyone, sorted_workshops, withdrawn)
+  decided = round.decide(staying, sorted_workshops, promises, seed)
+  proof rules.keeps_the_rules_in_any_order(sorted, given, decided, seed)
   changed = changes_of(everyone, promises, gone, decided.placements)
   LaterOutcome { outcome: decided, changes: changed }
 }

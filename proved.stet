@@ -14,7 +14,7 @@ pub proof fn rules_allow_only_one_outcome(
   seed: u64,
   other: Outcome,
 ) {
-  spec round = Listing { applicants, workshops }
+  spec round = Listing { applicants, workshops, promises: [] }
 
   require keeps_every_rule(round, other, seed)
 
@@ -33,8 +33,12 @@ pub proof fn line_order_is_ignored(
   other_workshops: [Workshop],
   seed: u64,
 ) {
-  spec round = Listing { applicants, workshops }
-  spec reordered = Listing { applicants: other_applicants, workshops: other_workshops }
+  spec round = Listing { applicants, workshops, promises: [] }
+  spec reordered = Listing {
+    applicants: other_applicants,
+    workshops: other_workshops,
+    promises: [],
+  }
 
   require rules.is_reordering(round, reordered), is_valid(applicants, workshops)
 

@@ -63,6 +63,16 @@ pub spec fn is_valid(applicants: [Applicant], workshops: [Workshop]) -> Bool {
     and (every workshop in workshops { workshop.openings >= 0 })
 }
 
+// Like `is_valid`, except that a workshop may rank someone who has left the round.
+pub spec fn can_be_decided(applicants: [Applicant], workshops: [Workshop]) -> Bool {
+  workshop_ids = workshops.map(workshop => workshop.id)
+  applicants.all_distinct(applicant => applicant.id)
+    and workshops.all_distinct(workshop => workshop.id)
+    and (every applicant in applicants { is_sound(applicant.ranking, workshop_ids) })
+    and (every workshop in workshops { workshop.ranking.all_distinct(choice => choice.id) })
+    and (every workshop in workshops { workshop.openings >= 0 })
+}
+
 // The round really has this mistake, at the IDs that it names.
 pub spec fn has_mistake(applicants: [Applicant], workshops: [Workshop], problem: Problem) -> Bool {
   applicant_ids = applicants.map(applicant => applicant.id)

@@ -6,16 +6,18 @@ import ./draw
 import ./matching { Matching, Proposal, Rival, Seat, Standing, deferred_acceptance }
 import ./outcome { Miss, Outcome, Placement, Reason, Vacancy, explain }
 import ./rankings { Applicant, Choice, Promise, Workshop }
-import ./rules { applicant_prefers, prefers, rank_in, seats_taken }
+import ./rules { applicant_prefers, prefers, promised_to, rank_in, seats_taken }
 
-// Takes a valid round, with both sides in order of ID. A first round has no promises.
+// Takes the applicants who are still in a valid round, with both sides in order of ID. A first
+// round has no promises.
 pub fn decide(
   applicants: [Applicant],
   workshops: [Workshop],
   promises: [Promise],
   seed: u64,
 ) -> Outcome {
-  proved require rankings.is_valid(applicants, workshops)
+  proved require rankings.can_be_decided(applicants, workshops)
+  proved require promises.all_distinct(promise => promise.applicant)
   proved require every j in 0..applicants.size {
     every i in 0..j { applicants[i].id <= applicants[j].id }
   }
@@ -27,20 +29,29 @@ pub fn decide(
   claim rules.covers_everyone(applicants, result.placements)
   claim rules.is_mutual(applicants, workshops, result.placements)
   claim rules.is_within_openings(workshops, result.placements)
-  claim rules.is_stable(applicants, workshops, result.placements)
-  claim rules.is_stable_after_draw(applicants, workshops, result.placements, seed)
-  claim rules.is_best_for_applicants(applicants, workshops, result.placements, seed)
+  claim rules.is_stable(applicants, workshops, result.placements, promises)
+  claim rules.is_stable_after_draw(applicants, workshops, result.placements, promises, seed)
+  claim rules.is_best_for_applicants(applicants, workshops, result.placements, promises, seed)
   claim rules.reports_vacancies(workshops, result.placements, result.vacancies)
   claim rules.explains_higher_choices(applicants, result.placements)
   claim rules.lists_misses_in_order(applicants, result.placements)
-  claim rules.gives_true_reasons(workshops, result.placements, seed)
+  claim rules.gives_true_reasons(workshops, result.placements, promises, seed)
   claim never panics
 
   directory = Directory.of(workshops)
-  promised = Map.of(promises, promise => (promise.applicant, promise.workshop))
+  promised = promises_by_applicant(promises)
   var proposals = List<List<Proposal>>()
   for at, applicant in applicants {
     invariant proposals.size == at
+    invariant every i in 0..at {
+      are_proposals_of(
+        proposals[i],
+        applicants[i],
+        workshops,
+        promised_to(promises, applicants[i].id),
+        seed,
+      )
+    }
 
     proposals.push(proposals_of(applicant, promised.get(applicant.id), workshops, directory, seed))
   }
@@ -58,6 +69,7 @@ pub fn decide(
           applicants[i],
           placements[i].workshop,
           workshops,
+          promised_to(promises, applicants[i].id),
           matched.seats,
         )
     }
@@ -75,7 +87,7 @@ pub fn decide(
     placements.push(Placement { applicant: applicant.id, workshop, misses })
   }
 
-  spec run = Run { applicants, workshops, seed, proposals, matched, placements }
+  spec run = Run { applicants, workshops, promises, seed, proposals, matched, placements }
   proof keeps_the_rules(run)
   proof follows_the_draw(run)
   proof gives_the_best_places(run)
@@ -107,6 +119,13 @@ fn ranks_by_id(ranking: [Choice]) -> Map<Int, Int> {
   Map.of(ranking, choice => (choice.id, choice.rank))
 }
 
+pub fn promises_by_applicant(promises: [Promise]) -> Map<Int, Int> {
+  proved require promises.all_distinct(promise => promise.applicant)
+  claim every id: Int { result.get(id) == promised_to(promises, id) }
+
+  Map.of(promises, promise => (promise.applicant, promise.workshop))
+}
+
 fn Directory.position_of(self, workshop: Int) -> Size {
   @positions.get(workshop) else panic("a valid ranking names only known workshops")
 }
@@ -122,18 +141,27 @@ fn proposals_of(
   proved require directory.describes(workshops), workshops.all_distinct(workshop => workshop.id)
   proved require applicant.ranking.all_distinct(choice => choice.id)
   proved require every choice in applicant.ranking { directory.positions.has(choice.id) }
-  claim are_proposals_of(result, applicant, workshops, seed)
+  claim are_proposals_of(result, applicant, workshops, promised, seed)
   claim never panics
 
   ticket = draw.applicant_ticket(seed, applicant.id)
   choices = best_first(applicant, promised, seed)
   var proposals = List<Proposal>()
   for at, choice in choices {
-    invariant every proposal in proposals { is_proposal_of(proposal, applicant, workshops, seed) }
-    invariant is_best_first(proposals, applicant, workshops, seed)
+    invariant every proposal in proposals {
+      is_proposal_of(proposal, applicant, workshops, promised, seed)
+    }
+
+    invariant is_best_first(proposals, applicant, workshops, promised, seed)
     invariant every proposal in proposals {
       every later in at..choices.size {
-        applicant_prefers(applicant, workshops[proposal.workshop].id, choices[later].id, seed)
+        applicant_prefers(
+          applicant,
+          workshops[proposal.workshop].id,
+          choices[later].id,
+          promised,
+          seed,
+        )
       }
     }
 
@@ -161,7 +189,7 @@ fn best_first(applicant: Applicant, promised: Int?, seed: u64) -> List<Choice> {
   claim every choice in applicant.ranking { result.has(choice) }
   claim every j in 0..result.size {
     every i in 0..j {
-      applicant_prefers(applicant, result[i].id, result[j].id, seed)
+      applicant_prefers(applicant, result[i].id, result[j].id, promised, seed)
     }
   }
 
@@ -185,8 +213,12 @@ fn misses_of(
   proved require directory.describes(workshops), workshops.all_distinct(workshop => workshop.id)
   proved require applicant.ranking.all_distinct(choice => choice.id)
   proved require matched.seats.size == workshops.size == worst_promised.size
+  proved require every position, seats in matched.seats {
+    is_worst_promised(worst_promised[position], seats)
+  }
+
   proved require every choice in applicant.ranking { directory.positions.has(choice.id) }
-  claim are_misses_of(result, applicant, got, workshops, matched.seats)
+  claim are_misses_of(result, applicant, got, workshops, promised, matched.seats)
   claim never panics
 
   choices = higher_choices(applicant.ranking, got)
@@ -195,7 +227,7 @@ fn misses_of(
     invariant misses.size == at
     invariant every i in 0..at {
       misses[i].workshop == choices[i].id
-        and is_miss_of(misses[i], applicant.id, workshops, matched.seats)
+        and is_miss_of(misses[i], applicant.id, workshops, promised, matched.seats)
     }
 
     position = directory.position_of(choice.id)
@@ -235,8 +267,6 @@ fn higher_choices(ranking: [Choice], got: Int?) -> List<Choice> {
 // seats, since someone who lost a draw along the way may have been outranked in the end anyway.
 // `put_ahead` is the worst rank of anyone whose promise put them ahead of this applicant.
 fn reason_for(openings: Int, rank: Int?, put_ahead: Int?, seats: [Seat]) -> Reason {
-  claim fits_seats(result, openings, rank, seats)
-
   if openings == 0 { return :no_openings }
   own = rank else return :not_listed
   if put_ahead is some(worst) and worst >= own { return :promised }
@@ -244,6 +274,8 @@ fn reason_for(openings: Int, rank: Int?, put_ahead: Int?, seats: [Seat]) -> Reas
 }
 
 fn worst_promised_rank(seats: [Seat]) -> Int? {
+  claim is_worst_promised(result, seats)
+
   seats.filter(seat => not seat.standing.lacks_promise).map(seat => seat.standing.rank).max()
 }
 

@@ -1,11 +1,12 @@
 // What an outcome has to be like, in terms of the IDs and rankings that the caller handed in.
-// Only claims use this, and it knows nothing of how the outcome was found.
+// Only claims use this, and it knows nothing of how the outcome was found. A first round has no
+// promises, and in a later one `applicants` leaves out those who have withdrawn.
 
 part proofs/alike, proofs/unique
 
 import ./draw
 import ./outcome { Miss, Outcome, Placement, Reason, Vacancy, explain }
-import ./rankings { Applicant, Choice, Workshop }
+import ./rankings { Applicant, Choice, Promise, Workshop }
 
 // The rank that a ranking gives an ID, or none if it isn't listed.
 pub spec fn rank_in(ranking: [Choice], id: Int) -> Int? {
@@ -15,6 +16,26 @@ pub spec fn rank_in(ranking: [Choice], id: Int) -> Int? {
   claim result is none or any choice in ranking { choice.id == id and choice.rank == result }
 
   ranking.first_where(choice => choice.id == id)?.rank
+}
+
+pub spec fn not_withdrawn(applicants: [Applicant], withdrawn: [Int]) -> [Applicant] {
+  applicants.filter(applicant => not withdrawn.has(applicant.id))
+}
+
+// The workshop that an applicant was promised, or none.
+pub spec fn promised_to(promises: [Promise], id: Int) -> Int? {
+  opaque
+
+  claim (result is none) == every promise in promises { promise.applicant != id }
+  claim result is none
+    or any promise in promises { promise.applicant == id and promise.workshop == result }
+
+  promises.first_where(promise => promise.applicant == id)?.workshop
+}
+
+// This is false for someone whom the workshop promised a place, so they sort first by it.
+pub spec fn lacks_promise(promises: [Promise], applicant: Int, workshop: Int) -> Bool {
+  promised_to(promises, applicant) != workshop
 }
 
 // Whoever made this ranking listed `id`, and would strictly rather have it than `other`.
@@ -29,11 +50,24 @@ pub spec fn seats_taken(workshop: Int, placements: [Placement]) -> Int {
   placements.count(placement => placement.workshop == workshop)
 }
 
+// A workshop takes those it promised before anyone else, and goes by its ranking within each group.
+pub spec fn takes_before(workshop: Workshop, id: Int, other: Int, promises: [Promise]) -> Bool {
+  rank = rank_in(workshop.ranking, id) else return false
+  other_rank = rank_in(workshop.ranking, other) else return true
+  (lacks_promise(promises, id, workshop.id), rank)
+    < (lacks_promise(promises, other, workshop.id), other_rank)
+}
+
 // The workshop would gladly take the applicant, into an empty seat or over someone that it got.
-pub spec fn would_take(workshop: Workshop, applicant: Int, placements: [Placement]) -> Bool {
+pub spec fn would_take(
+  workshop: Workshop,
+  applicant: Int,
+  placements: [Placement],
+  promises: [Promise],
+) -> Bool {
   rank_in(workshop.ranking, applicant) is not none
     and (seats_taken(workshop.id, placements) < workshop.openings or any other in placements {
-      other.workshop == workshop.id and prefers(workshop.ranking, applicant, other.applicant)
+      other.workshop == workshop.id and takes_before(workshop, applicant, other.applicant, promises)
     })
 }
 
@@ -42,34 +76,58 @@ pub spec fn is_stable(
   applicants: [Applicant],
   workshops: [Workshop],
   placements: [Placement],
+  promises: [Promise],
 ) -> Bool {
   every applicant in applicants {
     every placement in placements {
       every workshop in workshops {
         if placement.applicant == applicant.id
             and prefers(applicant.ranking, workshop.id, placement.workshop) {
-          not would_take(workshop, applicant.id, placements)
+          not would_take(workshop, applicant.id, placements, promises)
         }
       }
     }
   }
 }
 
-// The applicant's preference once their ties are broken, by the lower ticket and then the lower ID.
-pub spec fn applicant_prefers(applicant: Applicant, id: Int, other: Int?, seed: u64) -> Bool {
+// The applicant's preference once their ties are broken: by their promise, then the lower ticket
+// and then the lower ID.
+pub spec fn applicant_prefers(
+  applicant: Applicant,
+  id: Int,
+  other: Int?,
+  promised: Int?,
+  seed: u64,
+) -> Bool {
   rank = rank_in(applicant.ranking, id) else return false
   other_id = other else return true
   other_rank = rank_in(applicant.ranking, other_id) else return true
-  (rank, draw.workshop_ticket(seed, applicant.id, id), id)
-    < (other_rank, draw.workshop_ticket(seed, applicant.id, other_id), other_id)
+  (rank, promised != id, draw.workshop_ticket(seed, applicant.id, id), id)
+    < (
+      other_rank,
+      promised != other_id,
+      draw.workshop_ticket(seed, applicant.id, other_id),
+      other_id,
+    )
 }
 
-// The workshop's preference once its ties are broken, in the same way.
-pub spec fn workshop_prefers(workshop: Workshop, id: Int, other: Int, seed: u64) -> Bool {
+// Like `takes_before`, with ties broken by the lower ticket and then the lower ID.
+pub spec fn workshop_prefers(
+  workshop: Workshop,
+  id: Int,
+  other: Int,
+  promises: [Promise],
+  seed: u64,
+) -> Bool {
   rank = rank_in(workshop.ranking, id) else return false
   other_rank = rank_in(workshop.ranking, other) else return true
-  (rank, draw.applicant_ticket(seed, id), id)
-    < (other_rank, draw.applicant_ticket(seed, other), other)
+  (lacks_promise(promises, id, workshop.id), rank, draw.applicant_ticket(seed, id), id)
+    < (
+      lacks_promise(promises, other, workshop.id),
+      other_rank,
+      draw.applicant_ticket(seed, other),
+      other,
+    )
 }
 
 // Like `would_take`, but also over someone that the applicant ties with and beats in the draw.
@@ -77,11 +135,13 @@ pub spec fn would_take_after_draw(
   workshop: Workshop,
   applicant: Int,
   placements: [Placement],
+  promises: [Promise],
   seed: u64,
 ) -> Bool {
   rank_in(workshop.ranking, applicant) is not none
     and (seats_taken(workshop.id, placements) < workshop.openings or any other in placements {
-      other.workshop == workshop.id and workshop_prefers(workshop, applicant, other.applicant, seed)
+      other.workshop == workshop.id
+        and workshop_prefers(workshop, applicant, other.applicant, promises, seed)
     })
 }
 
@@ -91,14 +151,21 @@ pub spec fn is_stable_after_draw(
   applicants: [Applicant],
   workshops: [Workshop],
   placements: [Placement],
+  promises: [Promise],
   seed: u64,
 ) -> Bool {
   every applicant in applicants {
     every placement in placements {
       every workshop in workshops {
         if placement.applicant == applicant.id
-            and applicant_prefers(applicant, workshop.id, placement.workshop, seed) {
-          not would_take_after_draw(workshop, applicant.id, placements, seed)
+            and applicant_prefers(
+              applicant,
+              workshop.id,
+              placement.workshop,
+              promised_to(promises, applicant.id),
+              seed,
+            ) {
+          not would_take_after_draw(workshop, applicant.id, placements, promises, seed)
         }
       }
     }
@@ -144,12 +211,13 @@ pub spec fn is_allowed(
   applicants: [Applicant],
   workshops: [Workshop],
   placements: [Placement],
+  promises: [Promise],
   seed: u64,
 ) -> Bool {
   covers_everyone(applicants, placements)
     and is_mutual(applicants, workshops, placements)
     and is_within_openings(workshops, placements)
-    and is_stable_after_draw(applicants, workshops, placements, seed)
+    and is_stable_after_draw(applicants, workshops, placements, promises, seed)
 }
 
 // No applicant prefers their place in `others` to their place in `placements`.
@@ -157,6 +225,7 @@ pub spec fn is_no_better(
   applicants: [Applicant],
   others: [Placement],
   placements: [Placement],
+  promises: [Promise],
   seed: u64,
 ) -> Bool {
   every applicant in applicants {
@@ -165,7 +234,13 @@ pub spec fn is_no_better(
         if other.applicant == applicant.id
             and placement.applicant == applicant.id
             and other.workshop is some(id) {
-          not applicant_prefers(applicant, id, placement.workshop, seed)
+          not applicant_prefers(
+            applicant,
+            id,
+            placement.workshop,
+            promised_to(promises, applicant.id),
+            seed,
+          )
         }
       }
     }
@@ -180,13 +255,14 @@ pub spec fn is_best_for_applicants(
   applicants: [Applicant],
   workshops: [Workshop],
   placements: [Placement],
+  promises: [Promise],
   seed: u64,
 ) -> Bool {
   opaque
 
   every other: Alternative {
-    if is_allowed(applicants, workshops, other.placements, seed) {
-      is_no_better(applicants, other.placements, placements, seed)
+    if is_allowed(applicants, workshops, other.placements, promises, seed) {
+      is_no_better(applicants, other.placements, placements, promises, seed)
     }
   }
 }
@@ -246,12 +322,17 @@ pub spec fn lists_misses_in_order(applicants: [Applicant], placements: [Placemen
 }
 
 // Each reason is true, and its wording depends on nothing else.
-pub spec fn gives_true_reasons(workshops: [Workshop], placements: [Placement], seed: u64) -> Bool {
+pub spec fn gives_true_reasons(
+  workshops: [Workshop],
+  placements: [Placement],
+  promises: [Promise],
+  seed: u64,
+) -> Bool {
   every placement in placements {
     every miss in placement.misses {
       miss.explanation == explain(miss.reason) and every workshop in workshops {
         if workshop.id == miss.workshop {
-          is_true(miss.reason, placement.applicant, workshop, placements, seed)
+          is_true(miss.reason, placement.applicant, workshop, placements, promises, seed)
         }
       }
     }
@@ -263,11 +344,20 @@ pub spec fn is_true(
   applicant: Int,
   workshop: Workshop,
   placements: [Placement],
+  promises: [Promise],
   seed: u64,
 ) -> Bool {
   if workshop.openings == 0 { return reason is :no_openings }
   rank = rank_in(workshop.ranking, applicant) else return reason is :not_listed
   is_full = seats_taken(workshop.id, placements) == workshop.openings
+  if lacks_promise(promises, applicant, workshop.id) and any other in placements {
+    other.workshop == workshop.id
+      and promised_to(promises, other.applicant) == workshop.id
+      and not prefers(workshop.ranking, other.applicant, applicant)
+  } {
+    return is_full and reason is :promised
+  }
+
   match reason {
     :no_openings | :not_listed | :promised => false
     :outranked => is_full and every other in placements {
@@ -289,12 +379,13 @@ pub spec fn is_true(
 }
 
 // One way to list a round.
-pub spec data Listing { applicants: [Applicant], workshops: [Workshop] }
+pub spec data Listing { applicants: [Applicant], workshops: [Workshop], promises: [Promise] }
 
-// The same round, with the sign-ups and the lines of each ranking in any order.
+// The same round, with the sign-ups, the promises and the lines of each ranking in any order.
 pub spec fn is_reordering(one: Listing, other: Listing) -> Bool {
   one.applicants.size == other.applicants.size
     and one.workshops.size == other.workshops.size
+    and is_permutation(one.promises, other.promises)
     and (every applicant in one.applicants {
       any same in other.applicants {
         same.id == applicant.id and is_permutation(same.ranking, applicant.ranking)
@@ -312,13 +403,15 @@ pub spec fn is_reordering(one: Listing, other: Listing) -> Bool {
 pub spec fn is_explained(round: Listing, placements: [Placement], seed: u64) -> Bool {
   explains_higher_choices(round.applicants, placements)
     and lists_misses_in_order(round.applicants, placements)
-    and gives_true_reasons(round.workshops, placements, seed)
+    and gives_true_reasons(round.workshops, placements, round.promises, seed)
 }
 
 // All that `place` claims of an outcome. `is_stable` follows from `is_stable_after_draw`.
 pub spec fn keeps_every_rule(round: Listing, outcome: Outcome, seed: u64) -> Bool {
-  is_allowed(round.applicants, round.workshops, outcome.placements, seed)
-    and is_best_for_applicants(round.applicants, round.workshops, outcome.placements, seed)
+  is_allowed(round.applicants, round.workshops, outcome.placements, round.promises, seed)
+    and is_best_for_applicants(
+      round.applicants, round.workshops, outcome.placements, round.promises, seed,
+    )
     and is_explained(round, outcome.placements, seed)
     and reports_vacancies(round.workshops, outcome.placements, outcome.vacancies)
 }

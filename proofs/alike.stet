@@ -30,24 +30,28 @@ pub spec fn are_alike(one: Listing, other: Listing) -> Bool {
     and has_applicants_like(other.applicants, one.applicants)
     and has_workshops_like(one.workshops, other.workshops)
     and has_workshops_like(other.workshops, one.workshops)
+    and every id: Int {
+      promised_to(one.promises, id) == promised_to(other.promises, id)
+    }
 }
 
 proof fn stays_allowed(one: Listing, other: Listing, placements: [Placement], seed: u64) {
-  require are_alike(one, other), is_allowed(one.applicants, one.workshops, placements, seed)
+  require are_alike(one, other),
+    is_allowed(one.applicants, one.workshops, placements, one.promises, seed)
   claim covers_everyone(other.applicants, placements)
   claim is_mutual(other.applicants, other.workshops, placements)
   claim is_within_openings(other.workshops, placements)
-  claim is_stable_after_draw(other.applicants, other.workshops, placements, seed)
+  claim is_stable_after_draw(other.applicants, other.workshops, placements, other.promises, seed)
 }
 
 proof fn stays_best(one: Listing, other: Listing, placements: [Placement], seed: u64) {
   require are_alike(one, other),
-    is_best_for_applicants(one.applicants, one.workshops, placements, seed)
-  claim is_best_for_applicants(other.applicants, other.workshops, placements, seed)
+    is_best_for_applicants(one.applicants, one.workshops, placements, one.promises, seed)
+  claim is_best_for_applicants(other.applicants, other.workshops, placements, other.promises, seed)
 
   prove every rival: Alternative {
-    if is_allowed(other.applicants, other.workshops, rival.placements, seed) {
-      is_no_better(other.applicants, rival.placements, placements, seed)
+    if is_allowed(other.applicants, other.workshops, rival.placements, other.promises, seed) {
+      is_no_better(other.applicants, rival.placements, placements, other.promises, seed)
     }
   } by {
     stays_allowed(other, one, rival.placements, seed)
@@ -62,8 +66,9 @@ pub proof fn stays_best_in_any_order(
 ) {
   require is_permutation(other.applicants, one.applicants),
     is_permutation(other.workshops, one.workshops)
-  require is_best_for_applicants(one.applicants, one.workshops, placements, seed)
-  claim is_best_for_applicants(other.applicants, other.workshops, placements, seed)
+  require one.promises == other.promises
+  require is_best_for_applicants(one.applicants, one.workshops, placements, one.promises, seed)
+  claim is_best_for_applicants(other.applicants, other.workshops, placements, other.promises, seed)
 
   stays_best(one, other, placements, seed)
 }
@@ -90,6 +95,7 @@ proof fn workshops_are_alike(one: Listing, other: Listing) {
 
 pub proof fn reordering_is_alike(one: Listing, other: Listing) {
   require is_reordering(one, other), rankings.is_valid(one.applicants, one.workshops)
+  require one.promises.all_distinct(promise => promise.applicant)
   claim are_alike(one, other), rankings.is_valid(other.applicants, other.workshops)
 
   applicants_are_alike(one, other)
@@ -115,7 +121,7 @@ proof fn stays_explained(one: Listing, other: Listing, placements: [Placement], 
   require are_alike(one, other), is_explained(one, placements, seed)
   claim explains_higher_choices(other.applicants, placements)
   claim lists_misses_in_order(other.applicants, placements)
-  claim gives_true_reasons(other.workshops, placements, seed)
+  claim gives_true_reasons(other.workshops, placements, other.promises, seed)
 }
 
 pub proof fn still_keeps_every_rule(one: Listing, other: Listing, outcome: Outcome, seed: u64) {
@@ -124,4 +130,40 @@ pub proof fn still_keeps_every_rule(one: Listing, other: Listing, outcome: Outco
 
   stays_best(one, other, outcome.placements, seed)
   stays_explained(one, other, outcome.placements, seed)
+}
+
+pub proof fn keeps_the_rules_in_any_order(
+  one: Listing,
+  other: Listing,
+  outcome: Outcome,
+  seed: u64,
+) {
+  require is_permutation(other.applicants, one.applicants),
+    is_permutation(other.workshops, one.workshops)
+  require one.promises == other.promises, keeps_every_rule(one, outcome, seed)
+  require is_stable(one.applicants, one.workshops, outcome.placements, one.promises)
+  claim keeps_every_rule(other, outcome, seed)
+  claim is_stable(other.applicants, other.workshops, outcome.placements, other.promises)
+
+  still_keeps_every_rule(one, other, outcome, seed)
+}
+
+// A valid round can be decided in any order, whoever withdraws.
+pub proof fn stays_decidable(
+  applicants: [Applicant],
+  workshops: [Workshop],
+  other_applicants: [Applicant],
+  other_workshops: [Workshop],
+  withdrawn: [Int],
+) {
+  require is_permutation(applicants, other_applicants), is_permutation(workshops, other_workshops)
+  require rankings.is_valid(applicants, workshops)
+  claim is_permutation(
+    not_withdrawn(applicants, withdrawn),
+    not_withdrawn(other_applicants, withdrawn),
+  )
+  claim rankings.can_be_decided(not_withdrawn(other_applicants, withdrawn), other_workshops)
+
+  rankings.stays_valid(applicants, workshops, other_applicants, other_workshops)
+  permutation_filter(applicants, other_applicants, applicant => not withdrawn.has(applicant.id))
 }

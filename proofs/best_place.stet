@@ -52,6 +52,7 @@ proof fn wanting_is_preferring(run: Run, rival: Rival, others: [Placement], at: 
     applicant,
     run.workshops[list[tried].workshop].id,
     others[at].workshop,
+    run.promised(at),
     run.seed,
   )
 }
@@ -61,17 +62,43 @@ proof fn rival_turns_away(run: Run, rival: Rival, others: [Placement], at: Int, 
 
   require run.is_finished(), 0 <= at < run.applicants.size, 0 <= tried < run.proposals[at].size
   require run.stands_for(rival, others),
-    rules.is_allowed(run.applicants, run.workshops, others, run.seed)
+    rules.is_allowed(run.applicants, run.workshops, others, run.promises, run.seed)
   require rival.leaves_wanting(run.proposals, at, tried)
 
   claim not rival.takes_over(run.proposals, proposal.workshop, proposal.standing, at)
 
   wanting_is_preferring(run, rival, others, at, tried)
+  workshop = run.workshops[proposal.workshop]
+  prove not rules.would_take_after_draw(
+    workshop,
+    run.applicants[at].id,
+    others,
+    run.promises,
+    run.seed,
+  )
+  prove every other, list in run.proposals {
+    every held in list {
+      if rival.workshop_of[other] == proposal.workshop and held.workshop == proposal.workshop {
+        not matching.beats(proposal.standing, at, held.standing, other)
+      }
+    }
+  } by {
+    prove is_proposal_of(held, run.applicants[other], run.workshops, run.promised(other), run.seed)
+    prove is_proposal_of(proposal, run.applicants[at], run.workshops, run.promised(at), run.seed)
+    prove others[other].workshop == workshop.id
+    prove not rules.workshop_prefers(
+      workshop,
+      run.applicants[at].id,
+      run.applicants[other].id,
+      run.promises,
+      run.seed,
+    )
+  }
 }
 
 proof fn rival_is_fair(run: Run, rival: Rival, others: [Placement]) {
   require run.is_finished(), run.stands_for(rival, others)
-  require rules.is_allowed(run.applicants, run.workshops, others, run.seed)
+  require rules.is_allowed(run.applicants, run.workshops, others, run.promises, run.seed)
   claim rival.is_fair(run.proposals, run.workshops.map(workshop => workshop.openings))
 
   prove every at, list in run.proposals {
@@ -91,7 +118,13 @@ proof fn rival_is_no_better(run: Run, rival: Rival, others: [Placement], at: Int
   require rules.is_mutual(run.applicants, run.workshops, others)
   require rival.avoids(run.matched.refusals, run.proposals)
   claim if others[at].workshop is some(id) {
-    not applicant_prefers(run.applicants[at], id, run.placements[at].workshop, run.seed)
+    not applicant_prefers(
+      run.applicants[at],
+      id,
+      run.placements[at].workshop,
+      run.promised(at),
+      run.seed,
+    )
   }
 
   if run.position_of(others[at].workshop) is some(position) {
@@ -100,6 +133,7 @@ proof fn rival_is_no_better(run: Run, rival: Rival, others: [Placement], at: Int
         run.applicants[at],
         run.workshops[position].id,
         run.placements[at].workshop,
+        run.promised(at),
         run.seed,
       ) {
         was_refused(run, at, tried)
@@ -112,16 +146,22 @@ proof fn others_are_no_better(run: Run, others: [Placement]) {
   spec openings = run.workshops.map(workshop => workshop.openings)
 
   require run.is_finished(), matching.are_forced(run.matched.refusals, run.proposals, openings)
-  require rules.is_allowed(run.applicants, run.workshops, others, run.seed)
+  require rules.is_allowed(run.applicants, run.workshops, others, run.promises, run.seed)
 
-  claim rules.is_no_better(run.applicants, others, run.placements, run.seed)
+  claim rules.is_no_better(run.applicants, others, run.placements, run.promises, run.seed)
 
   rival = run.rival_of(others)
   placements_line_up(run.applicants, others)
   rival_is_fair(run, rival, others)
   prove every at, other in others {
     if other.workshop is some(id) {
-      not applicant_prefers(run.applicants[at], id, run.placements[at].workshop, run.seed)
+      not applicant_prefers(
+        run.applicants[at],
+        id,
+        run.placements[at].workshop,
+        run.promised(at),
+        run.seed,
+      )
     }
   } by {
     rival_is_no_better(run, rival, others, at)
@@ -133,11 +173,13 @@ proof fn gives_the_best_places(run: Run) {
 
   require run.is_finished(), matching.are_forced(run.matched.refusals, run.proposals, openings)
 
-  claim rules.is_best_for_applicants(run.applicants, run.workshops, run.placements, run.seed)
+  claim rules.is_best_for_applicants(
+    run.applicants, run.workshops, run.placements, run.promises, run.seed,
+  )
 
   prove every other: rules.Alternative {
-    if rules.is_allowed(run.applicants, run.workshops, other.placements, run.seed) {
-      rules.is_no_better(run.applicants, other.placements, run.placements, run.seed)
+    if rules.is_allowed(run.applicants, run.workshops, other.placements, run.promises, run.seed) {
+      rules.is_no_better(run.applicants, other.placements, run.placements, run.promises, run.seed)
     }
   } by {
     others_are_no_better(run, other.placements)

@@ -13,16 +13,18 @@ spec fn Directory.describes(self, workshops: [Workshop]) -> Bool {
     }
 }
 
-// Both sides listed each other, and the proposal has the applicant's true rank and ticket.
+// Both sides listed each other, and the proposal has the applicant's true standing.
 spec fn is_proposal_of(
   proposal: Proposal,
   applicant: Applicant,
   workshops: [Workshop],
+  promised: Int?,
   seed: u64,
 ) -> Bool {
   proposal.workshop < workshops.size
     and rank_in(applicant.ranking, workshops[proposal.workshop].id) is not none
     and rank_in(workshops[proposal.workshop].ranking, applicant.id) == proposal.standing.rank
+    and proposal.standing.lacks_promise == (promised != workshops[proposal.workshop].id)
     and proposal.standing.ticket == draw.applicant_ticket(seed, applicant.id)
 }
 
@@ -30,6 +32,7 @@ spec fn is_best_first(
   proposals: [Proposal],
   applicant: Applicant,
   workshops: [Workshop],
+  promised: Int?,
   seed: u64,
 ) -> Bool {
   require every proposal in proposals { proposal.workshop < workshops.size }
@@ -40,6 +43,7 @@ spec fn is_best_first(
         applicant,
         workshops[proposals[i].workshop].id,
         workshops[proposals[j].workshop].id,
+        promised,
         seed,
       )
     }
@@ -50,10 +54,13 @@ spec fn are_proposals_of(
   proposals: [Proposal],
   applicant: Applicant,
   workshops: [Workshop],
+  promised: Int?,
   seed: u64,
 ) -> Bool {
-  (every proposal in proposals { is_proposal_of(proposal, applicant, workshops, seed) })
-    and is_best_first(proposals, applicant, workshops, seed)
+  (every proposal in proposals {
+    is_proposal_of(proposal, applicant, workshops, promised, seed)
+  })
+    and is_best_first(proposals, applicant, workshops, promised, seed)
     and every position, workshop in workshops {
       if rank_in(applicant.ranking, workshop.id) is not none
           and rank_in(workshop.ranking, applicant.id) is not none {
@@ -79,10 +86,17 @@ spec fn reports(
 spec data Run {
   applicants: [Applicant],
   workshops: [Workshop],
+  promises: [Promise],
   seed: u64,
   proposals: [List<Proposal>],
   matched: Matching,
   placements: [Placement],
+}
+
+spec fn Run.promised(self, at: Int) -> Int? {
+  require 0 <= at < @applicants.size
+
+  promised_to(@promises, @applicants[at].id)
 }
 
 spec fn Run.is_finished(self) -> Bool {
@@ -94,15 +108,22 @@ spec fn Run.is_finished(self) -> Bool {
     and @placements.size == @applicants.size
     and @matched.is_sound(@proposals, @workshops.map(workshop => workshop.openings))
     and every at, applicant in @applicants {
-      are_proposals_of(@proposals[at], applicant, @workshops, @seed)
+      are_proposals_of(@proposals[at], applicant, @workshops, @promised(at), @seed)
         and @matched.is_settled(@proposals, at)
         and reports(@placements[at], applicant, @matched.workshop_of[at], @workshops)
     }
 }
 
-// The seat is this applicant's, with the rank that the workshop gave them and their own ticket.
-spec fn is_seat_of(seat: Seat, applicant: Int, workshop: Workshop, seed: u64) -> Bool {
+// The seat is this applicant's, with their true standing.
+spec fn is_seat_of(
+  seat: Seat,
+  applicant: Int,
+  workshop: Workshop,
+  promises: [Promise],
+  seed: u64,
+) -> Bool {
   rank_in(workshop.ranking, applicant) == seat.standing.rank
+    and seat.standing.lacks_promise == rules.lacks_promise(promises, applicant, workshop.id)
     and seat.standing.ticket == draw.applicant_ticket(seed, applicant)
 }
 
@@ -111,39 +132,61 @@ spec fn are_seats_of(
   seats: [Seat],
   workshop: Workshop,
   placements: [Placement],
+  promises: [Promise],
   seed: u64,
 ) -> Bool {
   seats.size == seats_taken(workshop.id, placements)
     and (every placement in placements {
       if placement.workshop == workshop.id {
-        any seat in seats { is_seat_of(seat, placement.applicant, workshop, seed) }
+        any seat in seats {
+          is_seat_of(seat, placement.applicant, workshop, promises, seed)
+        }
       }
     })
     and every seat in seats {
       any placement in placements {
-        placement.workshop == workshop.id and is_seat_of(seat, placement.applicant, workshop, seed)
+        placement.workshop == workshop.id
+          and is_seat_of(seat, placement.applicant, workshop, promises, seed)
       }
     }
 }
 
 // The workshop didn't list the applicant, or is full of those who stand at least as high.
-spec fn turns_away(workshop: Workshop, seats: [Seat], applicant: Int, seed: u64) -> Bool {
+spec fn turns_away(
+  workshop: Workshop,
+  seats: [Seat],
+  applicant: Int,
+  promises: [Promise],
+  seed: u64,
+) -> Bool {
   rank = rank_in(workshop.ranking, applicant) else return true
+  lacks_promise = rules.lacks_promise(promises, applicant, workshop.id)
   seats.size == workshop.openings and every seat in seats {
-    seat.standing.rank < rank
-      or (seat.standing.rank == rank
-        and seat.standing.ticket <= draw.applicant_ticket(seed, applicant))
+    (seat.standing.lacks_promise, seat.standing.rank, seat.standing.ticket)
+      <= (lacks_promise, rank, draw.applicant_ticket(seed, applicant))
   }
 }
 
 proof fn seats_are_the_placed(run: Run, position: Int) {
   require run.is_finished(), 0 <= position < run.workshops.size
-  claim are_seats_of(run.matched.seats[position], run.workshops[position], run.placements, run.seed)
+  claim are_seats_of(
+    run.matched.seats[position],
+    run.workshops[position],
+    run.placements,
+    run.promises,
+    run.seed,
+  )
 
   workshop = run.workshops[position]
   prove every seat in run.matched.seats[position] {
     run.placements[seat.applicant].workshop == workshop.id
-      and is_seat_of(seat, run.placements[seat.applicant].applicant, workshop, run.seed)
+      and is_seat_of(
+        seat,
+        run.placements[seat.applicant].applicant,
+        workshop,
+        run.promises,
+        run.seed,
+      )
   }
 }
 
@@ -157,6 +200,7 @@ proof fn was_refused(run: Run, at: Int, tried: Int) {
     applicant,
     run.workshops[list[tried].workshop].id,
     run.placements[at].workshop,
+    run.promised(at),
     run.seed,
   )
 
@@ -175,6 +219,7 @@ proof fn higher_choice_turned_away(run: Run, at: Int, position: Int) {
     run.workshops[position],
     run.matched.seats[position],
     run.applicants[at].id,
+    run.promises,
     run.seed,
   )
 
@@ -191,10 +236,10 @@ proof fn keeps_the_rules(run: Run) {
 
   claim rules.is_mutual(run.applicants, run.workshops, run.placements)
   claim rules.is_within_openings(run.workshops, run.placements)
-  claim rules.is_stable(run.applicants, run.workshops, run.placements)
+  claim rules.is_stable(run.applicants, run.workshops, run.placements, run.promises)
 
   prove every position, workshop in run.workshops {
-    are_seats_of(run.matched.seats[position], workshop, run.placements, run.seed)
+    are_seats_of(run.matched.seats[position], workshop, run.placements, run.promises, run.seed)
   } by {
     seats_are_the_placed(run, position)
   }
@@ -202,7 +247,7 @@ proof fn keeps_the_rules(run: Run) {
   prove every at, applicant in run.applicants {
     every position, workshop in run.workshops {
       if prefers(applicant.ranking, workshop.id, run.placements[at].workshop) {
-        not rules.would_take(workshop, applicant.id, run.placements)
+        not rules.would_take(workshop, applicant.id, run.placements, run.promises)
       }
     }
   } by {
@@ -217,16 +262,24 @@ proof fn drawn_choice_turned_away(run: Run, at: Int, position: Int) {
   spec workshop = run.workshops[position]
 
   require run.is_finished(), 0 <= at < run.applicants.size, 0 <= position < run.workshops.size
-  require applicant_prefers(applicant, workshop.id, run.placements[at].workshop, run.seed)
+  require applicant_prefers(
+    applicant,
+    workshop.id,
+    run.placements[at].workshop,
+    run.promised(at),
+    run.seed,
+  )
 
-  claim not rules.would_take_after_draw(workshop, applicant.id, run.placements, run.seed)
+  claim not rules.would_take_after_draw(
+    workshop, applicant.id, run.placements, run.promises, run.seed,
+  )
 
   if run.proposals[at].find_where(proposal => proposal.workshop == position) is some(tried) {
     was_refused(run, at, tried)
     standing = run.proposals[at][tried].standing
     prove matching.is_closed_to(run.matched.seats[position], workshop.openings, standing, at)
     prove every seat in run.matched.seats[position] {
-      is_seat_of(seat, run.applicants[seat.applicant].id, workshop, run.seed)
+      is_seat_of(seat, run.applicants[seat.applicant].id, workshop, run.promises, run.seed)
     }
 
     prove every seat in run.matched.seats[position] {
@@ -234,6 +287,7 @@ proof fn drawn_choice_turned_away(run: Run, at: Int, position: Int) {
         workshop,
         applicant.id,
         run.applicants[seat.applicant].id,
+        run.promises,
         run.seed,
       )
     }
@@ -242,12 +296,22 @@ proof fn drawn_choice_turned_away(run: Run, at: Int, position: Int) {
 
 proof fn follows_the_draw(run: Run) {
   require run.is_finished()
-  claim rules.is_stable_after_draw(run.applicants, run.workshops, run.placements, run.seed)
+  claim rules.is_stable_after_draw(
+    run.applicants, run.workshops, run.placements, run.promises, run.seed,
+  )
 
   prove every at, applicant in run.applicants {
     every position, workshop in run.workshops {
-      if applicant_prefers(applicant, workshop.id, run.placements[at].workshop, run.seed) {
-        not rules.would_take_after_draw(workshop, applicant.id, run.placements, run.seed)
+      if applicant_prefers(
+        applicant,
+        workshop.id,
+        run.placements[at].workshop,
+        run.promised(at),
+        run.seed,
+      ) {
+        not rules.would_take_after_draw(
+          workshop, applicant.id, run.placements, run.promises, run.seed,
+        )
       }
     }
   } by {
@@ -255,20 +319,43 @@ proof fn follows_the_draw(run: Run) {
   }
 }
 
+spec fn is_worst_promised(worst: Int?, seats: [Seat]) -> Bool {
+  rank = worst else return every seat in seats { seat.standing.lacks_promise }
+  (any seat in seats {
+    not seat.standing.lacks_promise and seat.standing.rank == rank
+  }) and every seat in seats { seat.standing.lacks_promise or seat.standing.rank <= rank }
+}
+
 // The reason that `reason_for` gives is the one that the workshop's final seats bear out.
-spec fn fits_seats(reason: Reason, openings: Int, rank: Int?, seats: [Seat]) -> Bool {
-  match reason {
-    :no_openings => openings == 0
-    :not_listed => openings != 0 and rank is none
-    :promised => false
-    :outranked => openings != 0
-      and rank is not none
-      and every seat in seats { seat.standing.rank != rank }
-    :lost_draw => openings != 0 and any seat in seats { seat.standing.rank == rank }
+spec fn fits_seats(
+  reason: Reason,
+  openings: Int,
+  rank: Int?,
+  lacks_promise: Bool,
+  seats: [Seat],
+) -> Bool {
+  if openings == 0 { return reason is :no_openings }
+  own = rank else return reason is :not_listed
+  if lacks_promise and any seat in seats {
+    not seat.standing.lacks_promise and seat.standing.rank >= own
+  } {
+    return reason is :promised
+  }
+
+  if any seat in seats { seat.standing.rank == own } {
+    reason is :lost_draw
+  } else {
+    reason is :outranked
   }
 }
 
-spec fn is_miss_of(miss: Miss, applicant: Int, workshops: [Workshop], seats: [List<Seat>]) -> Bool {
+spec fn is_miss_of(
+  miss: Miss,
+  applicant: Int,
+  workshops: [Workshop],
+  promised: Int?,
+  seats: [List<Seat>],
+) -> Bool {
   miss.explanation == explain(miss.reason)
     and seats.size == workshops.size
     and every position, workshop in workshops {
@@ -277,6 +364,7 @@ spec fn is_miss_of(miss: Miss, applicant: Int, workshops: [Workshop], seats: [Li
           miss.reason,
           workshop.openings,
           rank_in(workshop.ranking, applicant),
+          promised != workshop.id,
           seats[position],
         )
       }
@@ -288,13 +376,14 @@ spec fn are_misses_of(
   applicant: Applicant,
   got: Int?,
   workshops: [Workshop],
+  promised: Int?,
   seats: [List<Seat>],
 ) -> Bool {
   (every id: Int {
     prefers(applicant.ranking, id, got) == any miss in misses { miss.workshop == id }
   })
     and rules.are_in_order(misses, applicant.ranking)
-    and every miss in misses { is_miss_of(miss, applicant.id, workshops, seats) }
+    and every miss in misses { is_miss_of(miss, applicant.id, workshops, promised, seats) }
 }
 
 proof fn reason_is_true(
@@ -303,12 +392,19 @@ proof fn reason_is_true(
   workshop: Workshop,
   seats: [Seat],
   placements: [Placement],
+  promises: [Promise],
   seed: u64,
 ) {
-  require are_seats_of(seats, workshop, placements, seed),
-    turns_away(workshop, seats, applicant, seed)
-  require fits_seats(reason, workshop.openings, rank_in(workshop.ranking, applicant), seats)
-  claim rules.is_true(reason, applicant, workshop, placements, seed)
+  require are_seats_of(seats, workshop, placements, promises, seed),
+    turns_away(workshop, seats, applicant, promises, seed)
+  require fits_seats(
+    reason,
+    workshop.openings,
+    rank_in(workshop.ranking, applicant),
+    rules.lacks_promise(promises, applicant, workshop.id),
+    seats,
+  )
+  claim rules.is_true(reason, applicant, workshop, placements, promises, seed)
 }
 
 proof fn explains_every_miss(run: Run) {
@@ -319,19 +415,22 @@ proof fn explains_every_miss(run: Run) {
       run.applicants[at],
       placement.workshop,
       run.workshops,
+      run.promised(at),
       run.matched.seats,
     )
   }
 
   claim rules.explains_higher_choices(run.applicants, run.placements)
   claim rules.lists_misses_in_order(run.applicants, run.placements)
-  claim rules.gives_true_reasons(run.workshops, run.placements, run.seed)
+  claim rules.gives_true_reasons(run.workshops, run.placements, run.promises, run.seed)
 
   prove every at, placement in run.placements {
     every miss in placement.misses {
       every position, workshop in run.workshops {
         if workshop.id == miss.workshop {
-          rules.is_true(miss.reason, placement.applicant, workshop, run.placements, run.seed)
+          rules.is_true(
+            miss.reason, placement.applicant, workshop, run.placements, run.promises, run.seed,
+          )
         }
       }
     }
@@ -344,6 +443,7 @@ proof fn explains_every_miss(run: Run) {
       workshop,
       run.matched.seats[position],
       run.placements,
+      run.promises,
       run.seed,
     )
   }

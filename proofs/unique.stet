@@ -40,10 +40,10 @@ proof fn applicants_agree(applicants: [Applicant], ones: [Placement], others: [P
 // Neither of an applicant's places is better than the other, and the draw leaves no ties.
 proof fn places_agree(round: Listing, ones: [Placement], others: [Placement], seed: u64) {
   require round.applicants.all_distinct(applicant => applicant.id)
-  require is_allowed(round.applicants, round.workshops, ones, seed)
-  require is_allowed(round.applicants, round.workshops, others, seed)
-  require is_best_for_applicants(round.applicants, round.workshops, ones, seed)
-  require is_best_for_applicants(round.applicants, round.workshops, others, seed)
+  require is_allowed(round.applicants, round.workshops, ones, round.promises, seed)
+  require is_allowed(round.applicants, round.workshops, others, round.promises, seed)
+  require is_best_for_applicants(round.applicants, round.workshops, ones, round.promises, seed)
+  require is_best_for_applicants(round.applicants, round.workshops, others, round.promises, seed)
   claim have_same_places(ones, others)
 
   applicants_agree(round.applicants, ones, others)
@@ -79,16 +79,17 @@ proof fn reason_agrees(
   workshop: Workshop,
   ones: [Placement],
   others: [Placement],
+  promises: [Promise],
   seed: u64,
 ) {
   require have_same_places(ones, others)
-  require is_true(one, applicant, workshop, ones, seed),
-    is_true(other, applicant, workshop, others, seed)
+  require is_true(one, applicant, workshop, ones, promises, seed),
+    is_true(other, applicant, workshop, others, promises, seed)
   claim one == other
 }
 
 proof fn misses_agree(round: Listing, ones: [Placement], others: [Placement], at: Int, seed: u64) {
-  require rankings.is_valid(round.applicants, round.workshops),
+  require rankings.can_be_decided(round.applicants, round.workshops),
     covers_everyone(round.applicants, ones)
   require have_same_places(ones, others), 0 <= at < ones.size
   require is_explained(round, ones, seed), is_explained(round, others, seed)
@@ -109,6 +110,7 @@ proof fn misses_agree(round: Listing, ones: [Placement], others: [Placement], at
           workshop,
           ones,
           others,
+          round.promises,
           seed,
         )
       }
@@ -117,7 +119,7 @@ proof fn misses_agree(round: Listing, ones: [Placement], others: [Placement], at
 }
 
 pub proof fn outcomes_agree(round: Listing, one: Outcome, other: Outcome, seed: u64) {
-  require rankings.is_valid(round.applicants, round.workshops)
+  require rankings.can_be_decided(round.applicants, round.workshops)
   require keeps_every_rule(round, one, seed), keeps_every_rule(round, other, seed)
   claim one == other
 
