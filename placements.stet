@@ -84,6 +84,7 @@ export fn place_later(
   }
 
   claim if succeeds { rules.keeps_every_rule(given, result.outcome, seed) }
+  claim if succeeds { rules.keeps_promises(given, result.outcome.placements) }
   claim terminates
   claim never panics
 
@@ -104,6 +105,7 @@ export fn place_later(
   proof rules.stays_decidable(applicants, workshops, everyone, sorted_workshops, withdrawn)
   decided = round.decide(staying, sorted_workshops, promises, seed)
   proof rules.keeps_the_rules_in_any_order(sorted, given, decided, seed)
+  proof rules.stability_keeps_promises(given, decided.placements, seed)
   changed = changes_of(everyone, promises, gone, decided.placements)
   LaterOutcome { outcome: decided, changes: changed }
 }

@@ -2,7 +2,7 @@
 // Only claims use this, and it knows nothing of how the outcome was found. A first round has no
 // promises, and in a later one `applicants` leaves out those who have withdrawn.
 
-part proofs/alike, proofs/unique
+part proofs/alike, proofs/promises, proofs/unique
 
 import ./draw
 import ./outcome { Miss, Outcome, Placement, Reason, Vacancy, explain }
@@ -263,6 +263,33 @@ pub spec fn is_best_for_applicants(
   every other: Alternative {
     if is_allowed(applicants, workshops, other.placements, promises, seed) {
       is_no_better(applicants, other.placements, placements, promises, seed)
+    }
+  }
+}
+
+// The applicant is still in the round, and they and the workshop still list each other.
+pub spec fn still_stands(promise: Promise, applicants: [Applicant], workshop: Workshop) -> Bool {
+  promise.workshop == workshop.id
+    and rank_in(workshop.ranking, promise.applicant) is not none
+    and any applicant in applicants {
+      applicant.id == promise.applicant and rank_in(applicant.ranking, workshop.id) is not none
+    }
+}
+
+// Where a workshop has openings for all of its promises that still stand, each of those applicants
+// keeps their place or gets one that they rank strictly higher.
+pub spec fn keeps_promises(round: Listing, placements: [Placement]) -> Bool {
+  every workshop in round.workshops {
+    standing = round.promises.filter(promise => still_stands(promise, round.applicants, workshop))
+    standing.size > workshop.openings or every promise in standing {
+      every applicant in round.applicants {
+        every placement in placements {
+          if applicant.id == promise.applicant and placement.applicant == promise.applicant {
+            placement.workshop is some(got)
+              and (got == workshop.id or prefers(applicant.ranking, got, workshop.id))
+          }
+        }
+      }
     }
   }
 }
