@@ -3,24 +3,37 @@
 import ./outcome { Change, ChangeKind, Placement }
 import ./rankings { Applicant, Choice, Promise }
 import ./round
+import ./rules
 
 // Takes all of the applicants in order of ID, whether or not they have withdrawn.
 pub fn changes_of(
   applicants: [Applicant],
   promises: [Promise],
-  withdrawn: Set<Int>,
+  withdrawn: [Int],
   placements: [Placement],
 ) -> List<Change> {
   proved require promises.all_distinct(promise => promise.applicant)
+  proved require placements.all_distinct(placement => placement.applicant)
+  proved require applicants.strictly_sorted((a, b) => a.id < b.id)
+  proved require every applicant in applicants {
+    applicant.ranking.all_distinct(choice => choice.id)
+  }
 
+  claim rules.lists_changes(applicants, promises, withdrawn, placements, result)
+  claim never panics
+
+  gone = Set.of(withdrawn)
   promised_to = round.promises_by_applicant(promises)
   places = Map.of(placements, placement => (placement.applicant, placement.workshop))
   var changes = List<Change>()
-  for applicant in applicants {
+  for at, applicant in applicants {
+    invariant rules.lists_changes(applicants[..at], promises, withdrawn, placements, changes)
+
     promised = promised_to.get(applicant.id)
     workshop = places.get(applicant.id) else none
+    prove workshop == rules.place_of(placements, applicant.id)
     if workshop == promised { continue }
-    kind = kind_of(applicant.ranking, withdrawn.has(applicant.id), promised, workshop)
+    kind = kind_of(applicant.ranking, gone.has(applicant.id), promised, workshop)
     changes.push(Change { applicant: applicant.id, promised, workshop, kind })
   }
 
@@ -28,6 +41,9 @@ pub fn changes_of(
 }
 
 fn kind_of(ranking: [Choice], has_withdrawn: Bool, promised: Int?, got: Int?) -> ChangeKind {
+  proved require ranking.all_distinct(choice => choice.id)
+  claim result == rules.first_true_kind(ranking, has_withdrawn, promised, got)
+
   if promised is none { return :newly_placed }
   if has_withdrawn { return :gave_up }
   before = ranking.first_where(choice => choice.id == promised) else return :gave_up

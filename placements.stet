@@ -85,6 +85,10 @@ export fn place_later(
 
   claim if succeeds { rules.keeps_every_rule(given, result.outcome, seed) }
   claim if succeeds { rules.keeps_promises(given, result.outcome.placements) }
+  claim if succeeds {
+    rules.lists_changes(applicants, promises, withdrawn, result.outcome.placements, result.changes)
+  }
+
   claim terminates
   claim never panics
 
@@ -106,6 +110,6 @@ export fn place_later(
   decided = round.decide(staying, sorted_workshops, promises, seed)
   proof rules.keeps_the_rules_in_any_order(sorted, given, decided, seed)
   proof rules.stability_keeps_promises(given, decided.placements, seed)
-  changed = changes_of(everyone, promises, gone, decided.placements)
+  changed = changes_of(everyone, promises, withdrawn, decided.placements)
   LaterOutcome { outcome: decided, changes: changed }
 }

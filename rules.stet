@@ -5,7 +5,7 @@
 part proofs/alike, proofs/promises, proofs/unique
 
 import ./draw
-import ./outcome { Miss, Outcome, Placement, Reason, Vacancy, explain }
+import ./outcome { Change, ChangeKind, Miss, Outcome, Placement, Reason, Vacancy, explain }
 import ./rankings { Applicant, Choice, Promise, Workshop }
 
 // The rank that a ranking gives an ID, or none if it isn't listed.
@@ -403,6 +403,66 @@ pub spec fn is_true(
         }
       }
   }
+}
+
+// Where an applicant goes, or none if they weren't placed or have withdrawn.
+pub spec fn place_of(placements: [Placement], id: Int) -> Int? {
+  placement = try placements.first_where(placement => placement.applicant == id)
+  placement.workshop
+}
+
+// The change gives this applicant's promise, a place that differs from it, and the first true kind.
+pub spec fn is_change_of(
+  change: Change,
+  applicant: Applicant,
+  promises: [Promise],
+  withdrawn: [Int],
+  placements: [Placement],
+) -> Bool {
+  change.applicant == applicant.id
+    and change.promised == promised_to(promises, applicant.id)
+    and change.workshop == place_of(placements, applicant.id)
+    and change.workshop != change.promised
+    and change.kind == first_true_kind(
+      applicant.ranking,
+      withdrawn.has(applicant.id),
+      change.promised,
+      change.workshop,
+    )
+}
+
+pub spec fn first_true_kind(
+  ranking: [Choice],
+  has_withdrawn: Bool,
+  promised: Int?,
+  got: Int?,
+) -> ChangeKind {
+  before = promised else return :newly_placed
+  if has_withdrawn or rank_in(ranking, before) is none { return :gave_up }
+  if got is some(after) and prefers(ranking, after, before) { :moved_up } else { :displaced }
+}
+
+// There's one change for each applicant whose place differs from their promise, in order of ID, and
+// no other. Here `everyone` includes those who have withdrawn.
+pub spec fn lists_changes(
+  everyone: [Applicant],
+  promises: [Promise],
+  withdrawn: [Int],
+  placements: [Placement],
+  changes: [Change],
+) -> Bool {
+  (every applicant in everyone {
+    place_of(placements, applicant.id) == promised_to(promises, applicant.id)
+      or any change in changes { change.applicant == applicant.id }
+  })
+    and (every change in changes {
+      any applicant in everyone {
+        is_change_of(change, applicant, promises, withdrawn, placements)
+      }
+    })
+    and every j in 0..changes.size {
+      every i in 0..j { changes[i].applicant < changes[j].applicant }
+    }
 }
 
 // One way to list a round.
