@@ -1,9 +1,11 @@
 // Rules that compare two outcomes.
 
-import ./outcome { Outcome }
-import ./placements { place }
-import ./rankings { Applicant, Workshop, applicants_by_id, is_valid, workshops_by_id }
-import ./rules { Listing, keeps_every_rule }
+import ./outcome { LaterOutcome, Outcome }
+import ./placements { place, place_later }
+import ./rankings {
+  Applicant, Promise, Workshop, applicants_by_id, is_valid, is_valid_later, workshops_by_id,
+}
+import ./rules { Listing, keeps_every_rule, not_withdrawn }
 
 // The rules leave no choice: an outcome that keeps them all is the one that `place` gives. So a
 // later version that keeps the rules, the tickets and the wording agrees with this one, however it
@@ -86,4 +88,102 @@ proof fn workshops_sort_alike(one: [Workshop], other: [Workshop]) {
   claim workshops_by_id(one) == workshops_by_id(other)
 
   permutation_sorted(workshops_by_id(other), workshops_by_id(one), (a, b) => a.id < b.id)
+}
+
+// Like `rules_allow_only_one_outcome`, for a later round and its changes.
+pub proof fn later_rules_allow_only_one_outcome(
+  applicants: [Applicant],
+  workshops: [Workshop],
+  seed: u64,
+  promises: [Promise],
+  withdrawn: [Int],
+  other: LaterOutcome,
+) {
+  spec round = Listing { applicants: not_withdrawn(applicants, withdrawn), workshops, promises }
+
+  require keeps_every_rule(round, other.outcome, seed)
+  require rules.lists_changes(
+    applicants, promises, withdrawn, other.outcome.placements, other.changes,
+  )
+
+  claim if place_later(applicants, workshops, seed, promises, withdrawn) returns one {
+    one == other
+  }
+
+  if place_later(applicants, workshops, seed, promises, withdrawn) returns one {
+    rules.stays_decidable(applicants, workshops, applicants, workshops, withdrawn)
+    rules.outcomes_agree(round, one.outcome, other.outcome, seed)
+    rules.changes_agree(
+      applicants, promises, withdrawn, one.outcome.placements, one.changes, other.changes,
+    )
+  }
+}
+
+// With no promises or withdrawals, a later round gives a first round's placements, misses and
+// vacancies.
+pub proof fn nothing_promised_is_a_first_round(
+  applicants: [Applicant],
+  workshops: [Workshop],
+  seed: u64,
+) {
+  claim is_valid_later(applicants, workshops, [], []) == is_valid(applicants, workshops)
+  claim if place_later(applicants, workshops, seed, [], []) returns later {
+    if place(applicants, workshops, seed) returns first { first == later.outcome }
+  }
+
+  if place_later(applicants, workshops, seed, [], []) returns later {
+    prove not_withdrawn(applicants, []) == applicants
+    rules_allow_only_one_outcome(applicants, workshops, seed, later.outcome)
+  }
+}
+
+// No order makes a difference to a later round: not that of the sign-ups, a ranking's lines, the
+// promises or the withdrawals.
+pub proof fn later_order_is_ignored(
+  applicants: [Applicant],
+  workshops: [Workshop],
+  promises: [Promise],
+  withdrawn: [Int],
+  other_applicants: [Applicant],
+  other_workshops: [Workshop],
+  other_promises: [Promise],
+  other_withdrawn: [Int],
+  seed: u64,
+) {
+  spec round = Listing { applicants, workshops, promises }
+  spec reordered = Listing {
+    applicants: other_applicants,
+    workshops: other_workshops,
+    promises: other_promises,
+  }
+
+  require rules.is_reordering(round, reordered), is_permutation(withdrawn, other_withdrawn)
+  require is_valid_later(applicants, workshops, promises, withdrawn)
+
+  claim is_valid_later(other_applicants, other_workshops, other_promises, other_withdrawn)
+  claim if place_later(applicants, workshops, seed, promises, withdrawn) returns one {
+    if place_later(
+      other_applicants, other_workshops, seed, other_promises, other_withdrawn,
+    ) returns other {
+      one == other
+    }
+  }
+
+  rules.reordering_is_alike(round, reordered)
+  rules.stays_valid_later(round, reordered, withdrawn, other_withdrawn)
+  rules.the_rest_are_alike(round, reordered, withdrawn, other_withdrawn)
+  if place_later(applicants, workshops, seed, promises, withdrawn) returns one {
+    rules.still_keeps_every_rule(
+      round.without(withdrawn),
+      reordered.without(other_withdrawn),
+      one.outcome,
+      seed,
+    )
+    rules.still_lists_changes(
+      round, reordered, withdrawn, other_withdrawn, one.outcome.placements, one.changes,
+    )
+    later_rules_allow_only_one_outcome(
+      other_applicants, other_workshops, seed, other_promises, other_withdrawn, one,
+    )
+  }
 }

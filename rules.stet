@@ -468,6 +468,10 @@ pub spec fn lists_changes(
 // One way to list a round.
 pub spec data Listing { applicants: [Applicant], workshops: [Workshop], promises: [Promise] }
 
+pub spec fn Listing.without(self, withdrawn: [Int]) -> Listing {
+  Listing { ..self, applicants: not_withdrawn(@applicants, withdrawn) }
+}
+
 // The same round, with the sign-ups, the promises and the lines of each ranking in any order.
 pub spec fn is_reordering(one: Listing, other: Listing) -> Bool {
   one.applicants.size == other.applicants.size

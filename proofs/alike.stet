@@ -167,3 +167,55 @@ pub proof fn stays_decidable(
   rankings.stays_valid(applicants, workshops, other_applicants, other_workshops)
   permutation_filter(applicants, other_applicants, applicant => not withdrawn.has(applicant.id))
 }
+
+pub proof fn stays_valid_later(
+  one: Listing,
+  other: Listing,
+  withdrawn: [Int],
+  other_withdrawn: [Int],
+) {
+  require are_alike(one, other), rankings.is_valid(other.applicants, other.workshops)
+  require is_permutation(one.promises, other.promises), is_permutation(withdrawn, other_withdrawn)
+  require rankings.is_valid_later(one.applicants, one.workshops, one.promises, withdrawn)
+  claim rankings.is_valid_later(other.applicants, other.workshops, other.promises, other_withdrawn)
+
+  permutation_distinct(one.promises, other.promises, promise => promise.applicant)
+  permutation_distinct(withdrawn, other_withdrawn, id => id)
+  permutation_has_same_items(one.promises, other.promises)
+  permutation_has_same_items(withdrawn, other_withdrawn)
+}
+
+pub proof fn the_rest_are_alike(
+  one: Listing,
+  other: Listing,
+  withdrawn: [Int],
+  other_withdrawn: [Int],
+) {
+  require are_alike(one, other), is_permutation(withdrawn, other_withdrawn)
+  require one.applicants.all_distinct(applicant => applicant.id)
+  require other.applicants.all_distinct(applicant => applicant.id)
+  claim are_alike(one.without(withdrawn), other.without(other_withdrawn))
+
+  ones = not_withdrawn(one.applicants, withdrawn)
+  others = not_withdrawn(other.applicants, other_withdrawn)
+  permutation_has_same_items(withdrawn, other_withdrawn)
+  prove has_applicants_like(ones, others)
+  prove has_applicants_like(others, ones)
+  pigeonhole(ones, applicant => applicant.id, others.map(applicant => applicant.id))
+  pigeonhole(others, applicant => applicant.id, ones.map(applicant => applicant.id))
+}
+
+pub proof fn still_lists_changes(
+  one: Listing,
+  other: Listing,
+  withdrawn: [Int],
+  other_withdrawn: [Int],
+  placements: [Placement],
+  changes: [Change],
+) {
+  require are_alike(one, other), is_permutation(withdrawn, other_withdrawn)
+  require lists_changes(one.applicants, one.promises, withdrawn, placements, changes)
+  claim lists_changes(other.applicants, other.promises, other_withdrawn, placements, changes)
+
+  permutation_has_same_items(withdrawn, other_withdrawn)
+}

@@ -132,3 +132,22 @@ pub proof fn outcomes_agree(round: Listing, one: Outcome, other: Outcome, seed: 
 
   prove one.placements == other.placements
 }
+
+pub proof fn changes_agree(
+  everyone: [Applicant],
+  promises: [Promise],
+  withdrawn: [Int],
+  placements: [Placement],
+  ones: [Change],
+  others: [Change],
+) {
+  require everyone.all_distinct(applicant => applicant.id)
+  require lists_changes(everyone, promises, withdrawn, placements, ones)
+  require lists_changes(everyone, promises, withdrawn, placements, others)
+  claim ones == others
+
+  prove every one in ones { others.has(one) }
+  prove every other in others { ones.has(other) }
+
+  same_members_sorted(ones, others, (a, b) => a.applicant < b.applicant)
+}
