@@ -187,3 +187,42 @@ pub proof fn later_order_is_ignored(
     )
   }
 }
+
+// When some applicants withdraw, everyone else fares as if they weren't there.
+pub proof fn withdrawing_is_like_never_applying(
+  applicants: [Applicant],
+  workshops: [Workshop],
+  promises: [Promise],
+  withdrawn: [Int],
+  other_applicants: [Applicant],
+  other_workshops: [Workshop],
+  other_promises: [Promise],
+  seed: u64,
+) {
+  spec round = Listing { applicants, workshops, promises }
+  spec erased = Listing {
+    applicants: other_applicants,
+    workshops: other_workshops,
+    promises: other_promises,
+  }
+
+  require rules.has_no_trace_of(withdrawn, round, erased)
+  require is_valid_later(applicants, workshops, promises, withdrawn)
+
+  claim is_valid_later(other_applicants, other_workshops, other_promises, [])
+  claim if place_later(applicants, workshops, seed, promises, withdrawn) returns one {
+    if place_later(other_applicants, other_workshops, seed, other_promises, []) returns other {
+      one.outcome == other.outcome
+    }
+  }
+
+  rules.erasing_stays_valid(round, withdrawn, erased)
+  rules.erasing_is_alike(round, withdrawn, erased)
+  if place_later(applicants, workshops, seed, promises, withdrawn) returns one {
+    rules.still_keeps_every_rule(round.without(withdrawn), erased, one.outcome, seed)
+    if place_later(other_applicants, other_workshops, seed, other_promises, []) returns other {
+      prove not_withdrawn(other_applicants, []) == other_applicants
+      rules.outcomes_agree(erased, one.outcome, other.outcome, seed)
+    }
+  }
+}

@@ -472,6 +472,20 @@ pub spec fn Listing.without(self, withdrawn: [Int]) -> Listing {
   Listing { ..self, applicants: not_withdrawn(@applicants, withdrawn) }
 }
 
+// `erased` is the round as it would be if these applicants had never applied, been ranked or been
+// promised a place.
+pub spec fn has_no_trace_of(withdrawn: [Int], round: Listing, erased: Listing) -> Bool {
+  erased.applicants == not_withdrawn(round.applicants, withdrawn)
+    and erased.promises == round.promises.filter(promise => not withdrawn.has(promise.applicant))
+    and erased.workshops.size == round.workshops.size
+    and every at, workshop in round.workshops {
+      erased.workshops[at].id == workshop.id
+        and erased.workshops[at].openings == workshop.openings
+        and erased.workshops[at].ranking
+          == workshop.ranking.filter(choice => not withdrawn.has(choice.id))
+    }
+}
+
 // The same round, with the sign-ups, the promises and the lines of each ranking in any order.
 pub spec fn is_reordering(one: Listing, other: Listing) -> Bool {
   one.applicants.size == other.applicants.size

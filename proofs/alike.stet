@@ -24,14 +24,30 @@ spec fn has_workshops_like(ones: [Workshop], others: [Workshop]) -> Bool {
   }
 }
 
+// Like `has_workshops_like`, but it only matters how the workshops rank these applicants.
+spec fn has_workshops_like_for(
+  applicants: [Applicant],
+  ones: [Workshop],
+  others: [Workshop],
+) -> Bool {
+  every one in ones {
+    any other in others {
+      one.id == other.id and one.openings == other.openings and every applicant in applicants {
+        rank_in(one.ranking, applicant.id) == rank_in(other.ranking, applicant.id)
+      }
+    }
+  }
+}
+
+// The two differ only in order, and in what they say of those who aren't in the round.
 pub spec fn are_alike(one: Listing, other: Listing) -> Bool {
   one.applicants.size == other.applicants.size
     and has_applicants_like(one.applicants, other.applicants)
     and has_applicants_like(other.applicants, one.applicants)
-    and has_workshops_like(one.workshops, other.workshops)
-    and has_workshops_like(other.workshops, one.workshops)
-    and every id: Int {
-      promised_to(one.promises, id) == promised_to(other.promises, id)
+    and has_workshops_like_for(one.applicants, one.workshops, other.workshops)
+    and has_workshops_like_for(other.applicants, other.workshops, one.workshops)
+    and every applicant in one.applicants {
+      promised_to(one.promises, applicant.id) == promised_to(other.promises, applicant.id)
     }
 }
 
@@ -119,6 +135,10 @@ pub proof fn reordering_is_alike(one: Listing, other: Listing) {
 
 proof fn stays_explained(one: Listing, other: Listing, placements: [Placement], seed: u64) {
   require are_alike(one, other), is_explained(one, placements, seed)
+  require every placement in placements {
+    any applicant in one.applicants { applicant.id == placement.applicant }
+  }
+
   claim explains_higher_choices(other.applicants, placements)
   claim lists_misses_in_order(other.applicants, placements)
   claim gives_true_reasons(other.workshops, placements, other.promises, seed)
@@ -126,8 +146,11 @@ proof fn stays_explained(one: Listing, other: Listing, placements: [Placement], 
 
 pub proof fn still_keeps_every_rule(one: Listing, other: Listing, outcome: Outcome, seed: u64) {
   require are_alike(one, other), keeps_every_rule(one, outcome, seed)
+  require one.applicants.all_distinct(applicant => applicant.id)
   claim keeps_every_rule(other, outcome, seed)
 
+  places_only_applicants(one.applicants, outcome.placements)
+  stays_allowed(one, other, outcome.placements, seed)
   stays_best(one, other, outcome.placements, seed)
   stays_explained(one, other, outcome.placements, seed)
 }
@@ -141,6 +164,7 @@ pub proof fn keeps_the_rules_in_any_order(
   require is_permutation(other.applicants, one.applicants),
     is_permutation(other.workshops, one.workshops)
   require one.promises == other.promises, keeps_every_rule(one, outcome, seed)
+  require one.applicants.all_distinct(applicant => applicant.id)
   require is_stable(one.applicants, one.workshops, outcome.placements, one.promises)
   claim keeps_every_rule(other, outcome, seed)
   claim is_stable(other.applicants, other.workshops, outcome.placements, other.promises)
@@ -218,4 +242,64 @@ pub proof fn still_lists_changes(
   claim lists_changes(other.applicants, other.promises, other_withdrawn, placements, changes)
 
   permutation_has_same_items(withdrawn, other_withdrawn)
+}
+
+proof fn erasing_keeps_ranks(ranking: [Choice], withdrawn: [Int]) {
+  spec erased = ranking.filter(choice => not withdrawn.has(choice.id))
+
+  require ranking.all_distinct(choice => choice.id)
+
+  claim every id: Int {
+    withdrawn.has(id) or rank_in(erased, id) == rank_in(ranking, id)
+  }
+}
+
+pub proof fn erasing_is_alike(round: Listing, withdrawn: [Int], erased: Listing) {
+  require rankings.is_valid_later(round.applicants, round.workshops, round.promises, withdrawn)
+  require has_no_trace_of(withdrawn, round, erased)
+  claim are_alike(round.without(withdrawn), erased)
+
+  prove every at, workshop in round.workshops {
+    every id: Int {
+      withdrawn.has(id)
+        or rank_in(erased.workshops[at].ranking, id) == rank_in(workshop.ranking, id)
+    }
+  } by {
+    erasing_keeps_ranks(workshop.ranking, withdrawn)
+  }
+}
+
+proof fn erased_ranking_is_sound(ranking: [Choice], applicants: [Applicant], withdrawn: [Int]) {
+  spec erased = ranking.filter(choice => not withdrawn.has(choice.id))
+
+  require rankings.is_sound(ranking, applicants.map(applicant => applicant.id))
+
+  claim rankings.is_sound(
+    erased,
+    not_withdrawn(applicants, withdrawn).map(applicant => applicant.id),
+  )
+}
+
+pub proof fn erasing_stays_valid(round: Listing, withdrawn: [Int], erased: Listing) {
+  require rankings.is_valid_later(round.applicants, round.workshops, round.promises, withdrawn)
+  require has_no_trace_of(withdrawn, round, erased)
+  claim rankings.is_valid_later(erased.applicants, erased.workshops, erased.promises, [])
+
+  applicant_ids = erased.applicants.map(applicant => applicant.id)
+  prove erased.workshops.map(workshop => workshop.id)
+    == round.workshops.map(workshop => workshop.id)
+  prove every at, workshop in erased.workshops {
+    rankings.is_sound(workshop.ranking, applicant_ids)
+  } by {
+    erased_ranking_is_sound(round.workshops[at].ranking, round.applicants, withdrawn)
+  }
+
+  prove rankings.is_valid(erased.applicants, erased.workshops)
+  prove every promise in erased.promises { applicant_ids.has(promise.applicant) } by {
+    prove round.promises.has(promise)
+    if round.applicants.first_where(applicant => applicant.id == promise.applicant)
+        is some(applicant) {
+      prove erased.applicants.has(applicant)
+    }
+  }
 }
