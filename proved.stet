@@ -111,7 +111,6 @@ pub proof fn later_rules_allow_only_one_outcome(
   }
 
   if place_later(applicants, workshops, seed, promises, withdrawn) returns one {
-    rules.stays_decidable(applicants, workshops, applicants, workshops, withdrawn)
     rules.outcomes_agree(round, one.outcome, other.outcome, seed)
     rules.changes_agree(
       applicants, promises, withdrawn, one.outcome.placements, one.changes, other.changes,

@@ -189,7 +189,6 @@ pub proof fn stays_decidable(
   claim rankings.can_be_decided(not_withdrawn(other_applicants, withdrawn), other_workshops)
 
   rankings.stays_valid(applicants, workshops, other_applicants, other_workshops)
-  permutation_filter(applicants, other_applicants, applicant => not withdrawn.has(applicant.id))
 }
 
 pub proof fn stays_valid_later(
@@ -204,8 +203,6 @@ pub proof fn stays_valid_later(
   claim rankings.is_valid_later(other.applicants, other.workshops, other.promises, other_withdrawn)
 
   permutation_distinct(one.promises, other.promises, promise => promise.applicant)
-  permutation_distinct(withdrawn, other_withdrawn, id => id)
-  permutation_has_same_items(one.promises, other.promises)
   permutation_has_same_items(withdrawn, other_withdrawn)
 }
 
@@ -240,18 +237,6 @@ pub proof fn still_lists_changes(
   require are_alike(one, other), is_permutation(withdrawn, other_withdrawn)
   require lists_changes(one.applicants, one.promises, withdrawn, placements, changes)
   claim lists_changes(other.applicants, other.promises, other_withdrawn, placements, changes)
-
-  permutation_has_same_items(withdrawn, other_withdrawn)
-}
-
-proof fn erasing_keeps_ranks(ranking: [Choice], withdrawn: [Int]) {
-  spec erased = ranking.filter(choice => not withdrawn.has(choice.id))
-
-  require ranking.all_distinct(choice => choice.id)
-
-  claim every id: Int {
-    withdrawn.has(id) or rank_in(erased, id) == rank_in(ranking, id)
-  }
 }
 
 pub proof fn erasing_is_alike(round: Listing, withdrawn: [Int], erased: Listing) {
@@ -264,8 +249,6 @@ pub proof fn erasing_is_alike(round: Listing, withdrawn: [Int], erased: Listing)
       withdrawn.has(id)
         or rank_in(erased.workshops[at].ranking, id) == rank_in(workshop.ranking, id)
     }
-  } by {
-    erasing_keeps_ranks(workshop.ranking, withdrawn)
   }
 }
 
@@ -295,11 +278,5 @@ pub proof fn erasing_stays_valid(round: Listing, withdrawn: [Int], erased: Listi
   }
 
   prove rankings.is_valid(erased.applicants, erased.workshops)
-  prove every promise in erased.promises { applicant_ids.has(promise.applicant) } by {
-    prove round.promises.has(promise)
-    if round.applicants.first_where(applicant => applicant.id == promise.applicant)
-        is some(applicant) {
-      prove erased.applicants.has(applicant)
-    }
-  }
+  prove every promise in erased.promises { applicant_ids.has(promise.applicant) }
 }

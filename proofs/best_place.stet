@@ -83,16 +83,8 @@ proof fn rival_turns_away(run: Run, rival: Rival, others: [Placement], at: Int, 
       }
     }
   } by {
-    prove is_proposal_of(held, run.applicants[other], run.workshops, run.promised(other), run.seed)
     prove is_proposal_of(proposal, run.applicants[at], run.workshops, run.promised(at), run.seed)
     prove others[other].workshop == workshop.id
-    prove not rules.workshop_prefers(
-      workshop,
-      run.applicants[at].id,
-      run.applicants[other].id,
-      run.promises,
-      run.seed,
-    )
   }
 }
 

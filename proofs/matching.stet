@@ -20,6 +20,8 @@ proof fn rival_has_no_room(
 
   Proposal { workshop, standing } = proposals[refused][before[refused]]
   seats = after.seats[workshop]
+
+  // The workshop is full of applicants that it prefers.
   prove is_closed_to(seats, openings[workshop], standing, refused)
 
   // Anyone seated here that the rival left out would be wanting, and would beat the refused one.

@@ -28,14 +28,11 @@ proof fn promised_too_many(
 
   seated = placements.filter(placement => placement.workshop == workshop.id)
   owed = standing.map(promise => promise.applicant)
+
+  // Only someone with a promise can come before the one who was turned away.
   prove promised_to(round.promises, broken.applicant) == workshop.id
   prove every placement in seated { owed.has(placement.applicant) } by {
     prove promised_to(round.promises, placement.applicant) == workshop.id
-    if round.promises.first_where(promise => promise.applicant == placement.applicant)
-        is some(promise) {
-      prove still_stands(promise, round.applicants, workshop)
-      prove standing.has(promise)
-    }
   }
 
   pigeonhole(seated, placement => placement.applicant, owed)
@@ -63,7 +60,6 @@ pub proof fn stability_keeps_promises(round: Listing, placements: [Placement], s
       }
     }
   } by {
-    prove promised_to(round.promises, applicant.id) == workshop.id
     promised_too_many(round, placements, workshop, promise, seed)
   }
 }

@@ -146,8 +146,5 @@ pub proof fn changes_agree(
   require lists_changes(everyone, promises, withdrawn, placements, others)
   claim ones == others
 
-  prove every one in ones { others.has(one) }
-  prove every other in others { ones.has(other) }
-
   same_members_sorted(ones, others, (a, b) => a.applicant < b.applicant)
 }
