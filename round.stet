@@ -232,8 +232,14 @@ fn misses_of(
 
     position = directory.position_of(choice.id)
     rank = directory.ranks[position].get(applicant.id)
-    put_ahead = if promised == choice.id { none } else { worst_promised[position] }
-    reason = reason_for(workshops[position].openings, rank, put_ahead, matched.seats[position])
+    lacks_promise = promised != choice.id
+    reason = reason_for(
+      workshops[position].openings,
+      rank,
+      lacks_promise,
+      worst_promised[position],
+      matched.seats[position],
+    )
     misses.push(Miss { workshop: choice.id, reason, explanation: explain(reason) })
   }
 
@@ -265,14 +271,24 @@ fn higher_choices(ranking: [Choice], got: Int?) -> List<Choice> {
 
 // Why a workshop that gave someone this rank, or none, didn't take them. It goes by the final
 // seats, since someone who lost a draw along the way may have been outranked in the end anyway.
-// `put_ahead` is the worst rank of anyone whose promise put them ahead of this applicant.
-fn reason_for(openings: Int, rank: Int?, put_ahead: Int?, seats: [Seat]) -> Reason {
+fn reason_for(
+  openings: Int,
+  rank: Int?,
+  lacks_promise: Bool,
+  worst_promised: Int?,
+  seats: [Seat],
+) -> Reason {
+  proved require is_worst_promised(worst_promised, seats)
+  claim fits_seats(result, openings, rank, lacks_promise, seats)
+
   if openings == 0 { return :no_openings }
   own = rank else return :not_listed
-  if put_ahead is some(worst) and worst >= own { return :promised }
+  if lacks_promise and worst_promised is some(worst) and worst >= own { return :promised }
   if seats.any(seat => seat.standing.rank == own) { :lost_draw } else { :outranked }
 }
 
+// The worst rank of anyone that a workshop both promised and got. It's found once for each
+// workshop, so that a miss needn't search the seats for it.
 fn worst_promised_rank(seats: [Seat]) -> Int? {
   claim is_worst_promised(result, seats)
 
