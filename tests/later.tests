@@ -267,3 +267,24 @@ test "a higher choice is a move up, even if the promise couldn't have been kept"
 
   expect round.run().letters() == [(1, :moved_up, 10, 20)]
 }
+
+// The first round's draw sends 3 to 30 first, which stops the swap. The promise then keeps 3 away.
+test "people can move up even though nothing has changed" {
+  var round = Round {
+    applicants: [
+      applicant_with(1, [[20], [30]]),
+      applicant_with(2, [[30], [20]]),
+      applicant_with(3, [[10, 30]]),
+    ],
+    workshops: [
+      workshop_with(10, 1, [[3]]),
+      workshop_with(20, 1, [[2], [1]]),
+      workshop_with(30, 1, [[1], [3], [2]]),
+    ],
+  }
+
+  expect round.run().places() == [(1, 30), (2, 20), (3, 10)]
+
+  round.promises = [promise_of(1, 30), promise_of(2, 20), promise_of(3, 10)]
+  expect round.run().letters() == [(1, :moved_up, 30, 20), (2, :moved_up, 20, 30)]
+}
