@@ -1,7 +1,14 @@
 # Notes
 
 ## Open questions
-None.
+- **Should a late applicant who isn't placed be among the changes?** They aren't, since they have no
+  promise and no place, and those don't differ. Nor can the library tell them from someone who was
+  turned down last time. So a service that writes only to those in the changes never answers them.
+  It has to find its late applicants among the placements.
+- **Is it all right that a later round can move people when nothing has changed?** It can, with the
+  same seed or a new one, because promises break ties differently and so can free a swap. Everyone
+  who moves then moves up. In a made-up spring of 300 with many ties, 40 of 200 such reruns with a
+  new seed moved someone.
 
 ## Rules that must always hold
 They hold in a first round and in a later one. In a later round, a workshop takes those it promised

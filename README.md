@@ -3,6 +3,7 @@
 A library for a Go service that matches apprentices to workshops. Give it both sides' rankings, each
 workshop's openings and a seed. It runs deferred acceptance with applicants proposing, and returns
 the placements, the unfilled seats and why each higher choice fell through. It sees only ID numbers.
+After the letters go out, it can run [a later round](#a-later-round) that keeps promised places.
 
 ## Build it
 The library is written in Stet, and builds to a plain Go package, which needs Go 1.24 and no cgo.
@@ -10,7 +11,7 @@ The library is written in Stet, and builds to a plain Go package, which needs Go
 ```sh
 stet release placements.stet --lib go -o dist/go
 cd hosts/go
-go run . -seed 2027   # prints letters for five made-up applicants
+go run . -seed 2027   # prints letters for five made-up applicants, and then a later round's
 go test .
 ```
 
@@ -75,13 +76,56 @@ and the first of these reasons that's true:
 |-|-|
 | `ReasonNoOpenings` | asked for no apprentices |
 | `ReasonNotListed` | didn't list the applicant |
+| `ReasonPromised` | is full, made the applicant no promise, and got someone whom it had promised and doesn't rank above the applicant |
 | `ReasonOutranked` | is full, and ranked everyone it got above the applicant |
 | `ReasonLostDraw` | is full, and the applicant tied with someone who got in by the draw |
 
 It names no other applicant and gives no rank. It does tell applicants how a workshop saw *them*.
 With the seed and the IDs of those who got in, someone who lost a draw can sometimes also tell which
-of those the workshop ranked higher. Whether that's too much is an open question in
-[NOTES.md](NOTES.md).
+of those the workshop ranked higher. So the service must keep other people's IDs from applicants.
+
+## A later round
+When people withdraw or apply late, or workshops change their openings, call `PlaceLater` with both
+sides as they now stand. One round's placements can be the next one's promises, as `promisesOf` shows
+in [hosts/go/main.go](hosts/go/main.go).
+
+```go
+promises := []placements.Promise{{Applicant: 1, Workshop: 10}, {Applicant: 2, Workshop: 20}}
+withdrawn := []int{1}
+later, err := placements.PlaceLater(applicants, workshops, laterSeed, promises, withdrawn)
+// With the rankings above, 1 gave up 10, and 2 moved up from 20 to 10.
+```
+
+Someone who has withdrawn stays among the applicants, and may still be named in rankings and
+promises. They get no entry among the placements. The library remembers nothing between calls, so
+list them as withdrawn in every round after that too.
+
+Two things differ from a first round:
+- A workshop takes those it promised before anyone else. Within each of those two groups, its ranking
+  decides and then the draw.
+- An applicant takes their promised workshop before any other of equal rank.
+
+A promise counts only at its own workshop, only while both sides list each other, and never beyond
+the openings. Its holder still competes for their higher choices, and a seat that they leave is open
+to others.
+
+`later.Outcome` has the placements, misses and vacancies. `later.Changes` says who gets a new letter.
+It has a `Change` for each applicant whose place differs from their promise, withdrawn or not, in
+order of ID. That gives the promised workshop and the new one, either of which may be nil, and the
+first of these kinds that's true:
+
+| Kind | The applicant |
+|-|-|
+| `ChangeKindNewlyPlaced` | had no promise |
+| `ChangeKindGaveUp` | withdrew, or no longer lists the promised workshop |
+| `ChangeKindMovedUp` | ranks the new workshop strictly higher |
+| `ChangeKindDisplaced` | lost the promised place in any other way |
+
+A late applicant who isn't placed has no change, so look among the placements for their first letter.
+
+`PlaceLater` refuses all that `Place` does, even in the ranking of someone who has withdrawn. It also
+refuses a promise with an unknown applicant or workshop, two promises for one applicant, and a
+withdrawn ID that's unknown or repeated. It takes about as long as `Place`.
 
 ## Ties
 Each applicant draws one ticket, which counts at every workshop, and the lower ticket wins a tie. A
@@ -98,7 +142,8 @@ place more people, or fewer.
 ## The seed
 The draw is fair only if nobody could guess the seed, and the library can't check that. Once the IDs
 and rankings are final, draw one from Go's `crypto/rand`, or roll a die 19 times and write the digits
-in a row. Save it, and use it for every rerun of that round.
+in a row. Save it, and use it for every rerun of that round. A later round needs a new one, since by
+then the first may be known.
 
 Don't use the year, last spring's seed or a roll or two of a die. Whoever knows the seed in advance
 knows which IDs are lucky: with 2027, ID 86 wins every tie among IDs 1 to 300. And whoever may try
@@ -107,7 +152,8 @@ several seeds can pick who wins a tie.
 ## What's proved
 The claims are in [placements.stet](placements.stet), [rules.stet](rules.stet) and
 [proved.stet](proved.stet), and the arguments are in proofs/. Unless it runs out of memory, every
-call ends without a panic, and:
+call ends without a panic. These hold in a first round and in a later one. In a later one, they're
+about the applicants who haven't withdrawn, and a promise comes first in the two ways given above.
 - No applicant would rather be at a workshop that would gladly take them, into an empty seat or over
   someone it got.
 - That's still so when a tie on either side counts as a preference for the lower ticket, or for the
@@ -124,20 +170,34 @@ call ends without a panic, and:
   tickets and wording, gives the same outcome.
 - The same rankings and seed give the same outcome, in whatever order the applicants and workshops
   are listed, and in whatever order the lines of each ranking are.
-- A round is refused if it has a repeated ID, an unknown ID or negative openings, and only then. The
-  error's kind and IDs are those of a mistake that the round really has.
 
-The proofs stop at the Stet source of `place`, and take the tickets and the sentences as given. They
-would still hold for a draw that favored low IDs, a seed that was picked to favor someone, or a
-sentence that said the wrong thing. No rule relies on a check at run time.
+Of a later round, it's also proved that:
+- Someone who hasn't withdrawn keeps their promised place or gets one that they rank strictly higher,
+  provided both sides still list each other and the workshop has openings for all such promises.
+- Someone who has withdrawn has no placement. The placements, misses and vacancies are the same as if
+  they had never applied, been ranked or been promised a place.
+- With no promises or withdrawals, the placements, misses and vacancies are a first round's.
+- The changes are exactly as described above, each with the first true kind.
+- No order of the input makes a difference, to the changes either. That includes the order of the
+  promises and the withdrawals.
+
+Either round is refused if it has one of the mistakes listed for it above, and only then. The error's
+kind and IDs are those of a mistake that the round really has.
+
+The proofs stop at the Stet source of `place` and `place_later`, and take the tickets, the sentences
+and the promises as given. They would still hold for a draw that favored low IDs, a seed that was
+picked to favor someone, a sentence that said the wrong thing, or a promise that no letter made. No
+rule relies on a check at run time.
 
 ## What's only tested
 - The tickets are the hashes described above, and over many seeds a low ID wins a tie no more often
   than a high one. That matters if the service hands out IDs in order of sign-up.
-- The wording of the four explanations, which name nobody, and of the seven errors.
-- The generated Go, including calls from several goroutines. Go tests check the placements and seats
-  again for up to 20,000 applicants. For up to 3,000, they compare the whole outcome with a plain
-  version that works out its own tickets.
+- The wording of the five explanations, which name nobody, and of the twelve errors.
+- The generated Go, including calls from several goroutines. Go tests check a first round's
+  placements and seats, and a later round's promises, again for up to 20,000 applicants. For up to
+  3,000, they compare the whole outcome and the changes with a plain version that works out its own
+  tickets.
+- The small caller, including how it turns placements into promises.
 
 As a check on the claims themselves, the places are also compared with a search of every assignment
-on 3,000 small rounds.
+on 3,000 small first rounds, and as many later ones.

@@ -63,7 +63,8 @@ export fn place(applicants: [Applicant], workshops: [Workshop], seed: u64) -> Ou
 
 // Runs a round after the letters have gone out, with both sides as they now stand. A workshop takes
 // those it promised before anyone else, and an applicant takes their promised workshop before any
-// other of equal rank. The rest is as in `place`.
+// other of equal rank. The rest is as in `place`, and a fair draw needs a new random seed.
+// Those who have withdrawn stay among `applicants`, and rankings and promises may still name them.
 export fn place_later(
   applicants: [Applicant],
   workshops: [Workshop],
