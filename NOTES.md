@@ -1,19 +1,21 @@
 # Notes
 
 ## Open questions
-- **Should a late applicant who isn't placed be among the changes?** They aren't, since they have no
-  promise and no place, and those don't differ. Nor can the library tell them from someone who was
-  turned down last time. So a service that writes only to those in the changes never answers them.
-  It has to find its late applicants among the placements.
-- **Is it all right that a later round can move people when nothing has changed?** It can, with the
-  same seed or a new one, because promises break ties differently and so can free a swap. Everyone
-  who moves then moves up. In a made-up spring of 300 with many ties, 40 of 200 such reruns with a
-  new seed moved someone.
+- **What should happen to someone who has signed, if their promise can't be kept?** The workshop may
+  have cut its openings, or one side may no longer list the other. Rules 2 and 3 forbid keeping them
+  there, and rule 14 forbids moving them. So they're left unplaced, even if another choice has an
+  empty seat, and rule 13 lists them among the changes. To let them compete elsewhere, the
+  coordinator unmarks the promise and reruns the round.
+- **Should a signed promise come before an unsigned one, where a workshop has too few openings for
+  both?** It doesn't: the workshop's ranking decides and then the draw, as between any promises. So
+  the one who signed can lose the seat. Putting them first would break rule 1, since the workshop
+  would gladly take the other over them.
 
 ## Rules that must always hold
 They hold in a first round and in a later one. In a later round, a workshop takes those it promised
 before anyone else, and an applicant takes their promised workshop before any other of equal rank.
-"Would gladly take them", the draw and the best stable place are read by those orders.
+"Would gladly take them", the draw and the best stable place are read by those orders. Someone who has
+signed has turned down their other choices, so "would rather" and "higher choice" leave those out.
 
 1. No applicant would rather be at a workshop that would gladly take them, into an empty seat or
    over someone it got.
@@ -37,6 +39,11 @@ before anyone else, and an applicant takes their promised workshop before any ot
     vacancies.
 13. Each applicant whose place differs from their promise is listed once among the changes, with the
     first kind that's true, and nobody else is.
+14. Nobody who has signed is moved to another workshop, or gets a miss for one. On the conditions of
+    rule 10 they stay, and so aren't among the changes.
+15. A promise is unsigned unless it's marked. Where nobody has signed, rules 1 to 13 hold of
+    everyone's whole ranking.
+16. No letter says that anyone has signed. A signed place gives the same reasons as any promise.
 
 ## Other rules
 - "Would rather" and "over someone" are strict: a tie is not a preference.
