@@ -21,3 +21,7 @@ pub fn workshop_with(id: Int, openings: Int, tiers: [List<Int>]) -> Workshop {
 }
 
 pub fn promise_of(applicant: Int, workshop: Int) -> Promise { Promise { applicant, workshop } }
+
+pub fn signed_at(applicant: Int, workshop: Int) -> Promise {
+  Promise { applicant, workshop, signed: true }
+}

@@ -7,6 +7,7 @@ import ./outcome { LaterOutcome, Outcome }
 import ./rankings { Applicant, Problem, Promise, Workshop }
 import ./round
 import ./rules
+import ./signing
 
 // Runs deferred acceptance with applicants proposing. `seed` decides the draw that breaks ties, so
 // the same rankings and seed always give the same outcome, in whatever order they're listed.
@@ -64,7 +65,9 @@ export fn place(applicants: [Applicant], workshops: [Workshop], seed: u64) -> Ou
 // Runs a round after the letters have gone out, with both sides as they now stand. A workshop takes
 // those it promised before anyone else, and an applicant takes their promised workshop before any
 // other of equal rank. The rest is as in `place`, and a fair draw needs a new random seed.
-// Those who have withdrawn stay among `applicants`, and rankings and promises may still name them.
+// Someone who has signed goes to no other workshop, so they're unplaced if the promise can't be
+// kept. Those who have withdrawn stay among `applicants`, and rankings and promises may still name
+// them.
 export fn place_later(
   applicants: [Applicant],
   workshops: [Workshop],
@@ -99,7 +102,7 @@ export fn place_later(
   gone = Set.of(withdrawn)
 
   // The workshops may still rank someone who has withdrawn, who now never proposes to them.
-  staying = everyone.filter(applicant => not gone.has(applicant.id))
+  var staying = everyone.filter(applicant => not gone.has(applicant.id))
   sorted_workshops = rankings.workshops_by_id(workshops)
   spec sorted = rules.Listing { applicants: staying, workshops: sorted_workshops, promises }
   proof filter_same(
@@ -108,6 +111,7 @@ export fn place_later(
     applicant => not withdrawn.has(applicant.id),
   )
   proof rules.stays_decidable(applicants, workshops, everyone, sorted_workshops, withdrawn)
+  signing.drop_other_choices(edit staying, promises)
   decided = round.decide(staying, sorted_workshops, promises, seed)
   proof rules.keeps_the_rules_in_any_order(sorted, given, decided, seed)
   proof rules.stability_keeps_promises(given, decided.placements, seed)

@@ -10,7 +10,12 @@ pub data Applicant { id: Int, ranking: List<Choice> }
 pub data Workshop { id: Int, openings: Int, ranking: List<Choice> }
 
 // A place that an applicant has been told is theirs.
-pub data Promise { applicant: Int, workshop: Int }
+pub data Promise {
+  applicant: Int,
+  workshop: Int,
+  // They've signed a contract there, and so have turned down their other choices.
+  signed: Bool = false,
+}
 
 // A mistake in the input. Guessing what was meant could cost someone a place.
 pub type Problem =
@@ -218,7 +223,7 @@ pub fn check_later(
   known_applicants = Set.of(applicants.map(applicant => applicant.id))
   known_workshops = Set.of(workshops.map(workshop => workshop.id))
   for promise in promises {
-    Promise { applicant, workshop } = promise
+    Promise { applicant, workshop, signed: _ } = promise
     if not known_applicants.has(applicant) { fail :unknown_promised_applicant(applicant, workshop) }
     if not known_workshops.has(workshop) { fail :unknown_promised_workshop(applicant, workshop) }
   }

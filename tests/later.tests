@@ -1,7 +1,7 @@
 // Later rounds. The numbered cases are the owner's. With their seed, applicant 3 has a better
 // ticket than 1, and 1 than 2.
 
-import ../helpers { applicant_with, promise_of, workshop_with }
+import ../helpers { applicant_with, promise_of, signed_at, workshop_with }
 import ../outcome { ChangeKind, LaterOutcome, Reason }
 import ../placements { place, place_later }
 import ../rankings { Applicant, Problem, Promise, Workshop }
@@ -287,4 +287,129 @@ test "people can move up even though nothing has changed" {
 
   round.promises = [promise_of(1, 30), promise_of(2, 20), promise_of(3, 10)]
   expect round.run().letters() == [(1, :moved_up, 30, 20), (2, :moved_up, 20, 30)]
+}
+
+fn signed_chain() -> Round {
+  Round { ..chain(), promises: [promise_of(1, 10), signed_at(2, 20)] }
+}
+
+test "signed case 1: a better seat opens" {
+  later = signed_chain().run()
+  expect later.places() == [(2, 20), (3, none)]
+  expect later.misses() == [(3, 20, :outranked)] and later.vacancies() == [(10, 1)]
+  expect later.letters() == [(1, :gave_up, 10, none)]
+}
+
+test "signed case 2: the seat goes to the next in line" {
+  var round = signed_chain()
+  round.applicants[2] = applicant_with(3, [[10], [20]])
+  round.workshops[0] = workshop_with(10, 1, [[1], [2], [3]])
+  later = round.run()
+  expect later.places() == [(2, 20), (3, 10)]
+  expect later.misses() == [] and later.vacancies() == []
+  expect later.letters() == [(1, :gave_up, 10, none), (3, :newly_placed, none, 10)]
+}
+
+test "signed case 3: signed and unsigned side by side" {
+  var round = Round {
+    applicants: [1, 2].map(id => applicant_with(id, [[10], [20]])),
+    workshops: [workshop_with(10, 1, [[1], [2]]), workshop_with(20, 2, [[1], [2]])],
+    promises: [signed_at(1, 20), promise_of(2, 20)],
+  }
+
+  signed = round.run()
+  expect signed.places() == [(1, 20), (2, 10)]
+  expect signed.misses() == [] and signed.vacancies() == [(20, 1)]
+  expect signed.letters() == [(2, :moved_up, 20, 10)]
+
+  round.promises[0] = promise_of(1, 20)
+  unsigned = round.run()
+  expect unsigned.places() == [(1, 10), (2, 20)]
+  expect unsigned.misses() == [(2, 10, :outranked)] and unsigned.vacancies() == [(20, 1)]
+  expect unsigned.letters() == [(1, :moved_up, 20, 10)]
+}
+
+test "signed case 4: a swap needs both" {
+  round = Round {
+    applicants: [applicant_with(1, [[20], [10]]), applicant_with(2, [[10], [20]])],
+    workshops: [workshop_with(10, 1, [[1], [2]]), workshop_with(20, 1, [[2], [1]])],
+    promises: [signed_at(1, 10), promise_of(2, 20)],
+  }
+
+  later = round.run()
+  expect later.places() == [(1, 10), (2, 20)]
+  expect later.misses() == [(2, 10, :outranked)] and later.vacancies() == []
+  expect later.changes == []
+}
+
+fn late_favorite_after_signing() -> Round {
+  Round { ..two_for_one_seat([[2], [1]], promised: 1), promises: [signed_at(1, 10)] }
+}
+
+test "signed case 5: a late favorite" {
+  later = late_favorite_after_signing().run()
+  expect later.places() == [(1, 10), (2, none)]
+  expect later.misses() == [(2, 10, :promised)] and later.vacancies() == []
+  expect later.outcome.placements[1].misses[0].explanation
+    == "This workshop is full, and had already promised a seat to someone else."
+  expect later.changes == []
+}
+
+test "signed case 6: signed, and then withdrew" {
+  later = Round { ..late_favorite_after_signing(), withdrawn: [1] }.run()
+  expect later.places() == [(2, 10)]
+  expect later.misses() == [] and later.vacancies() == []
+  expect later.letters() == [(1, :gave_up, 10, none), (2, :newly_placed, none, 10)]
+}
+
+test "signed case 7: mistakes" {
+  var round = signed_chain()
+  round.applicants[1] = applicant_with(2, [[10], [20], [30]])
+  expect round.run() fails :unknown_workshop(2, 30)
+
+  round = signed_chain()
+  round.promises.push(promise_of(2, 20))
+  expect round.run() fails :promised_twice(2)
+
+  round = signed_chain()
+  round.promises.push(signed_at(9, 10))
+  expect round.run() fails :unknown_promised_applicant(9, 10)
+}
+
+test "a signed place that can't be kept leaves its holder unplaced, with a letter" {
+  var round = Round {
+    applicants: [applicant_with(1, each([[20], [10]], [[10, 20]], [[10], [20]]))],
+    workshops: [workshop_with(10, 0, [[1]]), workshop_with(20, 1, [[1]])],
+    promises: [signed_at(1, 10)],
+  }
+
+  closed = round.run()
+  expect closed.places() == [(1, none)]
+  expect closed.misses() == [(1, 10, :no_openings)] and closed.vacancies() == [(20, 1)]
+  expect closed.letters() == [(1, :displaced, 10, none)]
+
+  round.workshops[0] = workshop_with(10, 1, [])
+  dropped = round.run()
+  expect dropped.places() == [(1, none)]
+  expect dropped.misses() == [(1, 10, :not_listed)] and dropped.vacancies() == [(10, 1), (20, 1)]
+  expect dropped.letters() == [(1, :displaced, 10, none)]
+
+  round.applicants[0] = applicant_with(1, [[20]])
+  round.workshops[0] = workshop_with(10, 1, [[1]])
+  left = round.run()
+  expect left.places() == [(1, none)]
+  expect left.misses() == [] and left.vacancies() == [(10, 1), (20, 1)]
+  expect left.letters() == [(1, :gave_up, 10, none)]
+}
+
+test "a workshop with too many promises goes by its ranking and the draw, whoever has signed" {
+  (tiers, reason): (List<List<Int>>, Reason) =
+    each(([[1], [2]], :outranked), ([[1, 2]], :lost_draw))
+  var round = two_for_one_seat(tiers, promised: 1)
+  round.promises[0].signed = each(false, true)
+  round.promises.push(signed_at(2, 10))
+  later = round.run()
+  expect later.places() == [(1, 10), (2, none)]
+  expect later.misses() == [(2, 10, reason)] and later.vacancies() == []
+  expect later.letters() == [(2, :displaced, 10, none)]
 }

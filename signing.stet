@@ -1,0 +1,13 @@
+// By signing, an applicant turns down their other choices.
+
+import ./rankings { Applicant, Promise }
+
+// Leaves each applicant who has signed with no choice but the promised workshop, if they list it.
+pub fn drop_other_choices(edit applicants: List<Applicant>, promises: [Promise]) {
+  promise_of = Map.of(promises, promise => (promise.applicant, promise))
+  for edit applicant in applicants {
+    if promise_of.get(applicant.id) is some(promise) and promise.signed {
+      applicant.ranking.retain(choice => choice.id == promise.workshop)
+    }
+  }
+}
