@@ -57,6 +57,12 @@ fn made_up_later_round(seed: u64) -> Round {
   round
 }
 
+fn made_up_signed_round(seed: u64) -> Round {
+  var round = made_up_later_round(seed), rng = random.new(seed +% (1 << 32))
+  for edit promise in round.promises { promise.signed = rng.below(2) == 0 }
+  round
+}
+
 fn Round.run_later(self) -> LaterOutcome {
   place_later(@applicants, @workshops, @seed, @promises, @withdrawn)
 }
@@ -73,7 +79,11 @@ fn Round.later_places(self) -> List<Int?> {
 
 // Those with a promise are in the first group.
 fn Round.group(self, applicant: Int, workshop: Int) -> Int {
-  if @promises.has(Promise { applicant, workshop }) { 1 } else { 2 }
+  if @promises.any(one => one.applicant == applicant and one.workshop == workshop) { 1 } else { 2 }
+}
+
+fn Round.has_turned_down(self, applicant: Int, workshop: Int) -> Bool {
+  @promises.any(one => one.signed and one.applicant == applicant and one.workshop != workshop)
 }
 
 fn rank_in(ranking: [Choice], id: Int) -> Int {
@@ -99,11 +109,12 @@ fn Round.workshop_prefers(self, workshop: Int, one: Int, other: Int) -> Bool {
     < (@group(other, workshop), rank_in(ranking, other), draw.applicant_ticket(@seed, other))
 }
 
-// The workshops that the applicant listed and that listed them.
+// The workshops that the applicant listed and hasn't turned down, and that listed them.
 fn Round.options(self, applicant: Int) -> List<Int> {
   if @withdrawn.has(applicant) { return [] }
   @applicants[applicant].ranking.map(choice => choice.id).filter(workshop => {
     @workshops[workshop].ranking.any(choice => choice.id == applicant)
+      and not @has_turned_down(applicant, workshop)
   })
 }
 
@@ -175,6 +186,19 @@ test "so does each applicant in a later round" {
   expect rounds_with_a_choice >= 50
 }
 
+test "so does each applicant when some have signed" {
+  var rounds_that_differ = 0
+  for seed in 0..3000 {
+    round = made_up_signed_round(u64(seed))
+    places = round.later_places()
+    _ = round.expect_best(places)
+    if places != made_up_later_round(u64(seed)).later_places() { rounds_that_differ += 1 }
+  }
+
+  // A round that ends the same unsigned doesn't show that signing was heeded.
+  expect rounds_that_differ >= 500
+}
+
 test "shuffling the sign-ups and the lines of each ranking changes nothing" (seed: u64) {
   round = made_up_round(seed)
   var rng = random.new(seed), shuffled = copy round
@@ -187,7 +211,7 @@ test "shuffling the sign-ups and the lines of each ranking changes nothing" (see
 }
 
 test "shuffling the promises and withdrawals changes nothing" (seed: u64) {
-  round = made_up_later_round(seed)
+  round = each(made_up_later_round(seed), made_up_signed_round(seed))
   var rng = random.new(seed), shuffled = copy round
   rng.shuffle(edit shuffled.applicants)
   rng.shuffle(edit shuffled.promises)
@@ -196,7 +220,7 @@ test "shuffling the promises and withdrawals changes nothing" (seed: u64) {
 }
 
 test "withdrawing is the same to everyone else as never having applied" (seed: u64) {
-  round = made_up_later_round(seed)
+  round = each(made_up_later_round(seed), made_up_signed_round(seed))
   var without = Round { ..round, withdrawn: [] }
   without.applicants.retain(applicant => not round.withdrawn.has(applicant.id))
   without.promises.retain(promise => not round.withdrawn.has(promise.applicant))
