@@ -18,7 +18,7 @@ import (
 func (s spring) placeLater(t testing.TB, seed uint64) placements.LaterOutcome {
 	var promises []placements.Promise
 	for applicant, workshop := range s.promised {
-		promises = append(promises, placements.Promise{Applicant: applicant, Workshop: workshop})
+		promises = append(promises, placements.Promise{Applicant: applicant, Workshop: workshop, Signed: s.signed[applicant]})
 	}
 	later, err := placements.PlaceLater(s.applicants, s.workshops, seed, promises, slices.Collect(maps.Keys(s.withdrawn)))
 	if err != nil {
@@ -60,6 +60,16 @@ func (s spring) afterTheLetters(t testing.TB) spring {
 	return s
 }
 
+// Half of those with a promise sign, whether or not it can still be kept.
+func (s spring) afterSigning() spring {
+	random := rand.New(rand.NewSource(3))
+	s.signed = map[int]bool{}
+	for _, applicant := range slices.Sorted(maps.Keys(s.promised)) {
+		s.signed[applicant] = random.Intn(2) == 0
+	}
+	return s
+}
+
 func (s spring) changesPlainly(outcome placements.Outcome) (changes []placements.Change) {
 	placeOf := map[int]*int{}
 	for _, placement := range outcome.Placements {
@@ -86,6 +96,19 @@ func (s spring) changesPlainly(outcome placements.Outcome) (changes []placements
 	return changes
 }
 
+func (s spring) compareLaterWithPlain(t *testing.T) {
+	later := s.placeLater(t, 2027)
+	s.compareWithPlain(t, later.Outcome, 2027)
+	if !reflect.DeepEqual(later.Changes, s.changesPlainly(later.Outcome)) {
+		t.Error("the changes aren't the plain version's")
+	}
+	for _, kind := range placements.ChangeKindCases() {
+		if !slices.ContainsFunc(later.Changes, func(change placements.Change) bool { return change.Kind == kind }) {
+			t.Errorf("no change is %s, so this spring doesn't test that", kind)
+		}
+	}
+}
+
 func TestLaterRoundAgreesWithPlainVersion(t *testing.T) {
 	for name, s := range map[string]spring{
 		"usual":                    madeUpSpring(400, 120, 8),
@@ -96,16 +119,8 @@ func TestLaterRoundAgreesWithPlainVersion(t *testing.T) {
 	} {
 		t.Run(name, func(t *testing.T) {
 			s := s.afterTheLetters(t)
-			later := s.placeLater(t, 2027)
-			s.compareWithPlain(t, later.Outcome, 2027)
-			if !reflect.DeepEqual(later.Changes, s.changesPlainly(later.Outcome)) {
-				t.Error("the changes aren't the plain version's")
-			}
-			for _, kind := range placements.ChangeKindCases() {
-				if !slices.ContainsFunc(later.Changes, func(change placements.Change) bool { return change.Kind == kind }) {
-					t.Errorf("no change is %s, so this spring doesn't test that", kind)
-				}
-			}
+			t.Run("nobody has signed", s.compareLaterWithPlain)
+			t.Run("half have signed", s.afterSigning().compareLaterWithPlain)
 		})
 	}
 }
@@ -127,6 +142,24 @@ func TestOnlyAWorkshopsOwnChangeBreaksAPromise(t *testing.T) {
 		if isOwed && change.Kind != placements.ChangeKindMovedUp {
 			t.Fatalf("applicant %d lost the place that workshop %d promised", change.Applicant, *change.Promised)
 		}
+	}
+}
+
+func TestNobodyWhoHasSignedIsMoved(t *testing.T) {
+	s := madeUpSpring(20_000, 1000, 10).afterTheLetters(t).afterSigning()
+	for _, placement := range s.placeLater(t, 2027).Outcome.Placements {
+		if s.signed[placement.Applicant] && placement.Workshop != nil && *placement.Workshop != s.promised[placement.Applicant] {
+			t.Fatalf("applicant %d has signed, but was moved to workshop %d", placement.Applicant, *placement.Workshop)
+		}
+	}
+}
+
+func TestSigningLeavesTheServicesRankingsAlone(t *testing.T) {
+	signed := func() spring { return madeUpSpring(400, 120, 8).afterTheLetters(t).afterSigning() }
+	s := signed()
+	s.placeLater(t, 2027)
+	if !reflect.DeepEqual(s, signed()) {
+		t.Fatal("PlaceLater changed its arguments")
 	}
 }
 

@@ -37,6 +37,13 @@ func (s spring) isPromised(applicant, workshop int) bool {
 	return hasPromise && promised == workshop
 }
 
+// An applicant's choices, without those that they turned down by signing.
+func (s spring) stillWanted(applicant placements.Applicant) ranking {
+	return slices.DeleteFunc(slices.Clone(applicant.Ranking), func(choice placements.Choice) bool {
+		return s.signed[applicant.ID] && !s.isPromised(applicant.ID, choice.ID)
+	})
+}
+
 // Moves some of the IDs to the front, and keeps the order within both groups.
 func putFirst(ids []int, isFirst func(id int) bool) []int {
 	var first, rest []int
@@ -55,7 +62,7 @@ func putFirst(ids []int, isFirst func(id int) bool) []int {
 func (s spring) matchPlainly(seed uint64) map[int][]int {
 	remaining, favorites := map[int][]int{}, map[int][]int{}
 	for _, applicant := range s.applicants {
-		drawn := bestFirst(applicant.Ranking, func(id int) uint64 {
+		drawn := bestFirst(s.stillWanted(applicant), func(id int) uint64 {
 			return ticket("%d applicant %d workshop %d", seed, applicant.ID, id)
 		})
 		choices := putFirst(drawn, func(id int) bool { return s.isPromised(applicant.ID, id) })
@@ -129,7 +136,7 @@ func (s spring) placePlainly(seed uint64) (outcome placements.Outcome) {
 	byID := func(a, b placements.Applicant) int { return cmp.Compare(a.ID, b.ID) }
 	for _, applicant := range slices.SortedFunc(slices.Values(s.applicants), byID) {
 		placement := placements.Placement{Applicant: applicant.ID, Workshop: placeOf[applicant.ID]}
-		higher := slices.Clone(applicant.Ranking)
+		higher := s.stillWanted(applicant)
 		if placement.Workshop != nil {
 			got, _ := rankIn(higher, *placement.Workshop)
 			higher = slices.DeleteFunc(higher, func(choice placements.Choice) bool { return choice.Rank >= got })

@@ -17,6 +17,7 @@ type spring struct {
 	workshops  []placements.Workshop
 	// Only a later round has these. They go by the applicant's ID.
 	promised  map[int]int
+	signed    map[int]bool
 	withdrawn map[int]bool
 }
 
