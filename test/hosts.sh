@@ -8,3 +8,4 @@ go vet .
 go test -count=1 .
 go run . | grep -q '^Dear Ada, you have a place at Rye Street Bakery'
 go run . | grep -q '^Dear Finn, you have a place at Spoke & Chain'
+go run . | grep -q "^Dear Gus, we're sorry that we couldn't place you"

@@ -14,10 +14,10 @@ import (
 	"stet/placements"
 )
 
-const ada, ben, cleo, dev, edith, finn = 1, 2, 3, 4, 5, 6
+const ada, ben, cleo, dev, edith, finn, gus = 1, 2, 3, 4, 5, 6, 7
 const bakery, cabinets, bikes, pottery = 10, 20, 30, 40
 
-var applicantNames = map[int]string{ada: "Ada", ben: "Ben", cleo: "Cleo", dev: "Dev", edith: "Edith", finn: "Finn"}
+var applicantNames = map[int]string{ada: "Ada", ben: "Ben", cleo: "Cleo", dev: "Dev", edith: "Edith", finn: "Finn", gus: "Gus"}
 
 var workshopNames = map[int]string{
 	bakery:   "Rye Street Bakery",
@@ -35,6 +35,11 @@ var applicants = []placements.Applicant{
 	{ID: cleo, Ranking: ranking{{ID: pottery, Rank: 1}, {ID: cabinets, Rank: 2}}},
 	{ID: dev, Ranking: ranking{{ID: cabinets, Rank: 1}, {ID: bikes, Rank: 2}}},
 	{ID: edith, Ranking: ranking{{ID: cabinets, Rank: 1}, {ID: bakery, Rank: 2}}},
+}
+
+var lateApplicants = []placements.Applicant{
+	{ID: finn, Ranking: ranking{{ID: bakery, Rank: 1}, {ID: bikes, Rank: 2}}},
+	{ID: gus, Ranking: ranking{{ID: pottery, Rank: 1}}},
 }
 
 var workshops = []placements.Workshop{
@@ -60,13 +65,12 @@ func main() {
 	if err != nil {
 		log.Fatal(err)
 	}
-	fmt.Println("\nLater, Cleo withdraws and Finn applies.")
-	printChanges(os.Stdout, later)
+	fmt.Println("\nLater, Cleo withdraws, and Finn and Gus apply.")
+	printLaterOutcome(os.Stdout, later, lateApplicants)
 }
 
 // The bakery would now rather have Finn than anyone, but it has given its word.
 func placeLater(first placements.Outcome, seed uint64) (placements.LaterOutcome, error) {
-	late := placements.Applicant{ID: finn, Ranking: ranking{{ID: bakery, Rank: 1}, {ID: bikes, Rank: 2}}}
 	workshopsNow := slices.Clone(workshops)
 	for at, workshop := range workshopsNow {
 		if workshop.ID == bakery || workshop.ID == bikes {
@@ -75,7 +79,7 @@ func placeLater(first placements.Outcome, seed uint64) (placements.LaterOutcome,
 	}
 
 	// Cleo stays among the applicants, and in the rankings and promises.
-	applicantsNow := append(slices.Clone(applicants), late)
+	applicantsNow := slices.Concat(applicants, lateApplicants)
 	return placements.PlaceLater(applicantsNow, workshopsNow, seed, promisesOf(first), []int{cleo})
 }
 
@@ -89,7 +93,7 @@ func promisesOf(outcome placements.Outcome) (promises []placements.Promise) {
 	return promises
 }
 
-func printChanges(out io.Writer, later placements.LaterOutcome) {
+func printLaterOutcome(out io.Writer, later placements.LaterOutcome, late []placements.Applicant) {
 	placementOf := map[int]placements.Placement{}
 	for _, placement := range later.Outcome.Placements {
 		placementOf[placement.Applicant] = placement
@@ -101,6 +105,12 @@ func printChanges(out io.Writer, later placements.LaterOutcome) {
 			printLetter(out, placement)
 		} else {
 			fmt.Fprintf(out, "Dear %s, thank you for telling us that you've withdrawn.\n", name)
+		}
+	}
+	// A late applicant who isn't placed has no change, but is still owed an answer.
+	for _, applicant := range late {
+		if placement, isStaying := placementOf[applicant.ID]; isStaying && placement.Workshop == nil {
+			printLetter(out, placement)
 		}
 	}
 	printVacancies(out, later.Outcome.Vacancies)

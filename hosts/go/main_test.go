@@ -3,6 +3,7 @@ package main
 import (
 	"errors"
 	"os"
+	"strings"
 	"testing"
 
 	"stet/placements"
@@ -37,7 +38,7 @@ func Example_later() {
 	if err != nil {
 		panic(err)
 	}
-	printChanges(os.Stdout, later)
+	printLaterOutcome(os.Stdout, later, lateApplicants)
 	// Output:
 	// [Cleo: gave_up, from Dovetail Cabinets to no place]
 	// Dear Cleo, thank you for telling us that you've withdrawn.
@@ -46,7 +47,19 @@ func Example_later() {
 	// [Finn: newly_placed, from no place to Spoke & Chain]
 	// Dear Finn, you have a place at Spoke & Chain.
 	//   Rye Street Bakery: This workshop is full, and had already promised a seat to someone else.
+	// Dear Gus, we're sorry that we couldn't place you.
+	//   Millpond Pottery: This workshop had no openings this time.
 	// Unfilled seats at Spoke & Chain: 1
+}
+
+func TestLateApplicantWhoWithdrewGetsNoLetter(t *testing.T) {
+	late := []placements.Applicant{{ID: gus}}
+	later, err := placements.PlaceLater(late, nil, 2028, nil, []int{gus})
+	var letters strings.Builder
+	printLaterOutcome(&letters, later, late)
+	if err != nil || letters.Len() != 0 {
+		t.Fatalf("got %q, %v", letters.String(), err)
+	}
 }
 
 func TestEmptyRound(t *testing.T) {
