@@ -47,7 +47,7 @@ func (s spring) afterTheLetters(t testing.TB) spring {
 	s.withdrawn = someApplicants(10)
 	first := s.placeLater(t, 1)
 	s.withdrawn, s.promised = someApplicants(20), map[int]int{}
-	for _, promise := range promisesOf(first.Outcome) {
+	for _, promise := range promisesOf(first.Outcome, nil) {
 		s.promised[promise.Applicant] = promise.Workshop
 	}
 	for at, applicant := range s.applicants {

@@ -61,16 +61,16 @@ func main() {
 	}
 	printOutcome(os.Stdout, outcome)
 
-	later, err := placeLater(outcome, *laterSeed)
+	later, err := placeLater(outcome, []int{ada}, *laterSeed)
 	if err != nil {
 		log.Fatal(err)
 	}
-	fmt.Println("\nLater, Cleo withdraws, and Finn and Gus apply.")
+	fmt.Println("\nLater, Ada signs, Cleo withdraws, and Finn and Gus apply.")
 	printLaterOutcome(os.Stdout, later, lateApplicants)
 }
 
 // The bakery would now rather have Finn than anyone, but it has given its word.
-func placeLater(first placements.Outcome, seed uint64) (placements.LaterOutcome, error) {
+func placeLater(first placements.Outcome, signed []int, seed uint64) (placements.LaterOutcome, error) {
 	workshopsNow := slices.Clone(workshops)
 	for at, workshop := range workshopsNow {
 		if workshop.ID == bakery || workshop.ID == bikes {
@@ -80,14 +80,18 @@ func placeLater(first placements.Outcome, seed uint64) (placements.LaterOutcome,
 
 	// Cleo stays among the applicants, and in the rankings and promises.
 	applicantsNow := slices.Concat(applicants, lateApplicants)
-	return placements.PlaceLater(applicantsNow, workshopsNow, seed, promisesOf(first), []int{cleo})
+	return placements.PlaceLater(applicantsNow, workshopsNow, seed, promisesOf(first, signed), []int{cleo})
 }
 
-// One round's placements are the next one's promises.
-func promisesOf(outcome placements.Outcome) (promises []placements.Promise) {
+// One round's placements are the next one's promises. The coordinator says who has signed theirs.
+func promisesOf(outcome placements.Outcome, signed []int) (promises []placements.Promise) {
 	for _, placement := range outcome.Placements {
 		if placement.Workshop != nil {
-			promises = append(promises, placements.Promise{Applicant: placement.Applicant, Workshop: *placement.Workshop})
+			promises = append(promises, placements.Promise{
+				Applicant: placement.Applicant,
+				Workshop:  *placement.Workshop,
+				Signed:    slices.Contains(signed, placement.Applicant),
+			})
 		}
 	}
 	return promises

@@ -29,16 +29,20 @@ func Example() {
 	// Unfilled seats at Spoke & Chain: 1
 }
 
-func Example_later() {
+func printLaterLetters(signed ...int) {
 	first, err := placements.Place(applicants, workshops, 2027)
 	if err != nil {
 		panic(err)
 	}
-	later, err := placeLater(first, 2028)
+	later, err := placeLater(first, signed, 2028)
 	if err != nil {
 		panic(err)
 	}
 	printLaterOutcome(os.Stdout, later, lateApplicants)
+}
+
+func Example_later() {
+	printLaterLetters(ada)
 	// Output:
 	// [Cleo: gave_up, from Dovetail Cabinets to no place]
 	// Dear Cleo, thank you for telling us that you've withdrawn.
@@ -50,6 +54,21 @@ func Example_later() {
 	// Dear Gus, we're sorry that we couldn't place you.
 	//   Millpond Pottery: This workshop had no openings this time.
 	// Unfilled seats at Spoke & Chain: 1
+}
+
+// Dev stays, and gets no new letter. The seat that Cleo leaves goes to the next in line.
+func Example_signed() {
+	printLaterLetters(dev)
+	// Output:
+	// [Cleo: gave_up, from Dovetail Cabinets to no place]
+	// Dear Cleo, thank you for telling us that you've withdrawn.
+	// [Edith: newly_placed, from no place to Dovetail Cabinets]
+	// Dear Edith, you have a place at Dovetail Cabinets.
+	// [Finn: newly_placed, from no place to Spoke & Chain]
+	// Dear Finn, you have a place at Spoke & Chain.
+	//   Rye Street Bakery: This workshop is full, and had already promised a seat to someone else.
+	// Dear Gus, we're sorry that we couldn't place you.
+	//   Millpond Pottery: This workshop had no openings this time.
 }
 
 func TestLateApplicantWhoWithdrewGetsNoLetter(t *testing.T) {
