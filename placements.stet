@@ -77,6 +77,7 @@ export fn place_later(
 ) -> LaterOutcome fails Problem {
   spec remaining = rules.not_withdrawn(applicants, withdrawn)
   spec given = rules.Listing { applicants: remaining, workshops, promises }
+  spec wanted = given.after_signing()
 
   claim succeeds == rankings.is_valid_later(applicants, workshops, promises, withdrawn)
   claim if fails Problem(problem) {
@@ -84,10 +85,10 @@ export fn place_later(
   }
 
   claim if succeeds {
-    rules.is_stable(remaining, workshops, result.outcome.placements, promises)
+    rules.is_stable(wanted.applicants, workshops, result.outcome.placements, promises)
   }
 
-  claim if succeeds { rules.keeps_every_rule(given, result.outcome, seed) }
+  claim if succeeds { rules.keeps_every_rule(wanted, result.outcome, seed) }
   claim if succeeds { rules.keeps_promises(given, result.outcome.placements) }
   claim if succeeds {
     rules.lists_changes(applicants, promises, withdrawn, result.outcome.placements, result.changes)
@@ -111,10 +112,17 @@ export fn place_later(
     applicant => not withdrawn.has(applicant.id),
   )
   proof rules.stays_decidable(applicants, workshops, everyone, sorted_workshops, withdrawn)
+  proof rules.signing_stays_decidable(sorted)
   signing.drop_other_choices(edit staying, promises)
   decided = round.decide(staying, sorted_workshops, promises, seed)
-  proof rules.keeps_the_rules_in_any_order(sorted, given, decided, seed)
-  proof rules.stability_keeps_promises(given, decided.placements, seed)
+  proof permutation_map(
+    remaining,
+    sorted.applicants,
+    applicant => rules.after_signing(applicant, promises),
+  )
+  proof rules.keeps_the_rules_in_any_order(sorted.after_signing(), wanted, decided, seed)
+  proof rules.stability_keeps_promises(wanted, decided.placements, seed)
+  proof rules.signing_keeps_promises(given, decided.placements)
   changed = changes_of(everyone, promises, withdrawn, decided.placements)
   LaterOutcome { outcome: decided, changes: changed }
 }

@@ -101,7 +101,7 @@ pub proof fn later_rules_allow_only_one_outcome(
 ) {
   spec round = Listing { applicants: not_withdrawn(applicants, withdrawn), workshops, promises }
 
-  require keeps_every_rule(round, other.outcome, seed)
+  require keeps_every_rule(round.after_signing(), other.outcome, seed)
   require rules.lists_changes(
     applicants, promises, withdrawn, other.outcome.placements, other.changes,
   )
@@ -111,11 +111,32 @@ pub proof fn later_rules_allow_only_one_outcome(
   }
 
   if place_later(applicants, workshops, seed, promises, withdrawn) returns one {
-    rules.outcomes_agree(round, one.outcome, other.outcome, seed)
+    rules.signing_stays_decidable(round)
+    rules.outcomes_agree(round.after_signing(), one.outcome, other.outcome, seed)
     rules.changes_agree(
       applicants, promises, withdrawn, one.outcome.placements, one.changes, other.changes,
     )
   }
+}
+
+// If nobody has signed, the rules hold of everyone's whole ranking.
+pub proof fn nothing_signed_leaves_every_choice(
+  applicants: [Applicant],
+  workshops: [Workshop],
+  seed: u64,
+  promises: [Promise],
+  withdrawn: [Int],
+) {
+  spec round = Listing { applicants: not_withdrawn(applicants, withdrawn), workshops, promises }
+
+  require every promise in promises { not promise.signed }
+
+  claim if place_later(applicants, workshops, seed, promises, withdrawn) returns later {
+    keeps_every_rule(round, later.outcome, seed)
+      and rules.is_stable(round.applicants, workshops, later.outcome.placements, promises)
+  }
+
+  rules.unsigned_rankings_stay_whole(round)
 }
 
 // With no promises or withdrawals, a later round gives a first round's placements, misses and
@@ -132,6 +153,7 @@ pub proof fn nothing_promised_is_a_first_round(
 
   if place_later(applicants, workshops, seed, [], []) returns later {
     prove not_withdrawn(applicants, []) == applicants
+    nothing_signed_leaves_every_choice(applicants, workshops, seed, [], [])
     rules_allow_only_one_outcome(applicants, workshops, seed, later.outcome)
   }
 }
@@ -171,10 +193,12 @@ pub proof fn later_order_is_ignored(
   rules.reordering_is_alike(round, reordered)
   rules.stays_valid_later(round, reordered, withdrawn, other_withdrawn)
   rules.the_rest_are_alike(round, reordered, withdrawn, other_withdrawn)
+  permutation_has_same_items(promises, other_promises)
+  rules.signing_stays_alike(round.without(withdrawn), reordered.without(other_withdrawn))
   if place_later(applicants, workshops, seed, promises, withdrawn) returns one {
     rules.still_keeps_every_rule(
-      round.without(withdrawn),
-      reordered.without(other_withdrawn),
+      round.without(withdrawn).after_signing(),
+      reordered.without(other_withdrawn).after_signing(),
       one.outcome,
       seed,
     )
@@ -217,11 +241,18 @@ pub proof fn withdrawing_is_like_never_applying(
 
   rules.erasing_stays_valid(round, withdrawn, erased)
   rules.erasing_is_alike(round, withdrawn, erased)
+  rules.signing_stays_alike(round.without(withdrawn), erased)
+  rules.signing_stays_decidable(erased)
   if place_later(applicants, workshops, seed, promises, withdrawn) returns one {
-    rules.still_keeps_every_rule(round.without(withdrawn), erased, one.outcome, seed)
+    rules.still_keeps_every_rule(
+      round.without(withdrawn).after_signing(),
+      erased.after_signing(),
+      one.outcome,
+      seed,
+    )
     if place_later(other_applicants, other_workshops, seed, other_promises, []) returns other {
       prove not_withdrawn(other_applicants, []) == other_applicants
-      rules.outcomes_agree(erased, one.outcome, other.outcome, seed)
+      rules.outcomes_agree(erased.after_signing(), one.outcome, other.outcome, seed)
     }
   }
 }

@@ -1,8 +1,9 @@
 // What an outcome has to be like, in terms of the IDs and rankings that the caller handed in.
 // Only claims use this, and it knows nothing of how the outcome was found. A first round has no
-// promises, and in a later one `applicants` leaves out those who have withdrawn.
+// promises, and in a later one `applicants` leaves out those who have withdrawn, and the choices
+// that anyone turned down by signing.
 
-part proofs/alike, proofs/promises, proofs/unique
+part proofs/alike, proofs/promises, proofs/signing, proofs/unique
 
 import ./draw
 import ./outcome { Change, ChangeKind, Miss, Outcome, Placement, Reason, Vacancy, explain }
@@ -20,6 +21,24 @@ pub spec fn rank_in(ranking: [Choice], id: Int) -> Int? {
 
 pub spec fn not_withdrawn(applicants: [Applicant], withdrawn: [Int]) -> [Applicant] {
   applicants.filter(applicant => not withdrawn.has(applicant.id))
+}
+
+// The applicant has signed somewhere else.
+pub spec fn has_turned_down(promises: [Promise], applicant: Int, workshop: Int) -> Bool {
+  any promise in promises {
+    promise.signed and promise.applicant == applicant and promise.workshop != workshop
+  }
+}
+
+// The applicant, with only the choices that they still want.
+pub spec fn after_signing(applicant: Applicant, promises: [Promise]) -> Applicant {
+  opaque
+
+  claim result.id == applicant.id
+
+  ranking =
+    applicant.ranking.filter(choice => not has_turned_down(promises, applicant.id, choice.id))
+  Applicant { id: applicant.id, ranking }
 }
 
 // The workshop that an applicant was promised, or none.
@@ -470,6 +489,10 @@ pub spec data Listing { applicants: [Applicant], workshops: [Workshop], promises
 
 pub spec fn Listing.without(self, withdrawn: [Int]) -> Listing {
   Listing { ..self, applicants: not_withdrawn(@applicants, withdrawn) }
+}
+
+pub spec fn Listing.after_signing(self) -> Listing {
+  Listing { ..self, applicants: @applicants.map(applicant => after_signing(applicant, @promises)) }
 }
 
 // `erased` is the round as it would be if these applicants had never applied, been ranked or been

@@ -1,0 +1,112 @@
+// What stays true of a round when those who have signed lose their other choices.
+
+part of rules
+
+proof fn signing_keeps_ranks(applicant: Applicant, promises: [Promise]) {
+  require applicant.ranking.all_distinct(choice => choice.id)
+  claim every id: Int {
+    rank_in(after_signing(applicant, promises).ranking, id)
+      == if has_turned_down(promises, applicant.id, id) {
+        none
+      } else {
+        rank_in(applicant.ranking, id)
+      }
+  }
+}
+
+proof fn signed_ranking_is_sound(applicant: Applicant, promises: [Promise], known: [Int]) {
+  require rankings.is_sound(applicant.ranking, known)
+  claim rankings.is_sound(after_signing(applicant, promises).ranking, known)
+}
+
+pub proof fn signing_stays_decidable(round: Listing) {
+  require rankings.can_be_decided(round.applicants, round.workshops)
+  claim rankings.can_be_decided(round.after_signing().applicants, round.workshops)
+
+  known = round.workshops.map(workshop => workshop.id)
+  prove every applicant in round.applicants {
+    rankings.is_sound(after_signing(applicant, round.promises).ranking, known)
+  } by {
+    signed_ranking_is_sound(applicant, round.promises, known)
+  }
+}
+
+pub proof fn signing_stays_alike(one: Listing, other: Listing) {
+  require are_alike(one, other)
+  require every applicant in one.applicants { applicant.ranking.all_distinct(choice => choice.id) }
+  require every applicant in other.applicants {
+    applicant.ranking.all_distinct(choice => choice.id)
+  }
+
+  require every applicant in one.applicants {
+    every id: Int {
+      has_turned_down(one.promises, applicant.id, id)
+        == has_turned_down(other.promises, applicant.id, id)
+    }
+  }
+
+  claim are_alike(one.after_signing(), other.after_signing())
+
+  prove every applicant in one.applicants {
+    every same in other.applicants {
+      if applicant.id == same.id and rank_alike(applicant.ranking, same.ranking) {
+        rank_alike(
+          after_signing(applicant, one.promises).ranking,
+          after_signing(same, other.promises).ranking,
+        )
+      }
+    }
+  } by {
+    signing_keeps_ranks(applicant, one.promises)
+    signing_keeps_ranks(same, other.promises)
+  }
+}
+
+// Nobody turns down the workshop that promised them, so the same promises still stand.
+pub proof fn signing_keeps_promises(round: Listing, placements: [Placement]) {
+  spec signed = round.after_signing()
+
+  require rankings.can_be_decided(round.applicants, round.workshops)
+  require round.promises.all_distinct(promise => promise.applicant)
+  require keeps_promises(signed, placements)
+
+  claim keeps_promises(round, placements)
+
+  prove every applicant in round.applicants {
+    every id: Int {
+      rank_in(after_signing(applicant, round.promises).ranking, id)
+        == if has_turned_down(round.promises, applicant.id, id) {
+          none
+        } else {
+          rank_in(applicant.ranking, id)
+        }
+    }
+  } by {
+    signing_keeps_ranks(applicant, round.promises)
+  }
+
+  prove every workshop in round.workshops {
+    round.promises.filter(promise => still_stands(promise, round.applicants, workshop))
+      == round.promises.filter(promise => still_stands(promise, signed.applicants, workshop))
+  } by {
+    filter_same(
+      round.promises,
+      promise => still_stands(promise, round.applicants, workshop),
+      promise => still_stands(promise, signed.applicants, workshop),
+    )
+  }
+}
+
+pub proof fn unsigned_rankings_stay_whole(round: Listing) {
+  require every promise in round.promises { not promise.signed }
+  claim round.after_signing().applicants == round.applicants
+
+  prove every applicant in round.applicants {
+    after_signing(applicant, round.promises) == applicant
+  } by {
+    filter_all(
+      applicant.ranking,
+      choice => not has_turned_down(round.promises, applicant.id, choice.id),
+    )
+  }
+}
