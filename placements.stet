@@ -91,6 +91,10 @@ export fn place_later(
   claim if succeeds { rules.keeps_every_rule(wanted, result.outcome, seed) }
   claim if succeeds { rules.keeps_promises(given, result.outcome.placements) }
   claim if succeeds {
+    rules.moves_nobody_who_signed(promises, result.outcome.placements)
+  }
+
+  claim if succeeds {
     rules.lists_changes(applicants, promises, withdrawn, result.outcome.placements, result.changes)
   }
 
@@ -123,6 +127,7 @@ export fn place_later(
   proof rules.keeps_the_rules_in_any_order(sorted.after_signing(), wanted, decided, seed)
   proof rules.stability_keeps_promises(wanted, decided.placements, seed)
   proof rules.signing_keeps_promises(given, decided.placements)
+  proof rules.signing_stops_moves(given, decided.placements)
   changed = changes_of(everyone, promises, withdrawn, decided.placements)
   LaterOutcome { outcome: decided, changes: changed }
 }

@@ -1,4 +1,4 @@
-// Rules that compare two outcomes.
+// Rules that compare two outcomes, or that follow from several of the others.
 
 import ./outcome { LaterOutcome, Outcome }
 import ./placements { place, place_later }
@@ -116,6 +116,47 @@ pub proof fn later_rules_allow_only_one_outcome(
     rules.changes_agree(
       applicants, promises, withdrawn, one.outcome.placements, one.changes, other.changes,
     )
+  }
+}
+
+// Someone who has signed stays, with no misses and no change, provided their promise still stands
+// and the workshop has openings for all such promises.
+pub proof fn whoever_signed_stays(
+  applicants: [Applicant],
+  workshops: [Workshop],
+  seed: u64,
+  promises: [Promise],
+  withdrawn: [Int],
+  promise: Promise,
+  workshop: Workshop,
+) {
+  spec remaining = not_withdrawn(applicants, withdrawn)
+  spec standing = promises.filter(other => rules.still_stands(other, remaining, workshop))
+
+  require promises.size <= Size.max_items()  // No call can be given a longer list.
+  require promise.signed, standing.has(promise)
+  require workshops.has(workshop), standing.size <= workshop.openings
+
+  claim if place_later(applicants, workshops, seed, promises, withdrawn) returns later {
+    (any placement in later.outcome.placements {
+      placement.applicant == promise.applicant
+        and placement.workshop == promise.workshop
+        and placement.misses.is_empty()
+    }) and every change in later.changes { change.applicant != promise.applicant }
+  }
+
+  if place_later(applicants, workshops, seed, promises, withdrawn) returns later {
+    placed = later.outcome.placements
+    wanted = Listing { applicants: remaining, workshops, promises }.after_signing().applicants
+    prove promises.has(promise) and rules.still_stands(promise, remaining, workshop)
+    prove any applicant in wanted { applicant.id == promise.applicant }
+    prove every placement in placed {
+      if placement.applicant == promise.applicant { placement.workshop == promise.workshop }
+    }
+
+    rules.staying_leaves_no_misses(wanted, promises, promise, placed)
+    prove rules.promised_to(promises, promise.applicant) == promise.workshop
+    prove rules.place_of(placed, promise.applicant) == promise.workshop
   }
 }
 

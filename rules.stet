@@ -313,6 +313,18 @@ pub spec fn keeps_promises(round: Listing, placements: [Placement]) -> Bool {
   }
 }
 
+// Someone who has signed isn't placed at any other workshop, and gets no miss for one.
+pub spec fn moves_nobody_who_signed(promises: [Promise], placements: [Placement]) -> Bool {
+  every promise in promises {
+    every placement in placements {
+      if promise.signed and placement.applicant == promise.applicant {
+        (placement.workshop is none or placement.workshop == promise.workshop)
+          and every miss in placement.misses { miss.workshop == promise.workshop }
+      }
+    }
+  }
+}
+
 // Each workshop with seats left is listed once, in order of ID, with the right number.
 pub spec fn reports_vacancies(
   workshops: [Workshop],

@@ -110,3 +110,54 @@ pub proof fn unsigned_rankings_stay_whole(round: Listing) {
     )
   }
 }
+
+// Places and misses come only from the choices that an applicant still wants.
+pub proof fn signing_stops_moves(round: Listing, placements: [Placement]) {
+  spec wanted = round.after_signing().applicants
+
+  require rankings.can_be_decided(round.applicants, round.workshops)
+  require covers_everyone(wanted, placements), is_mutual(wanted, round.workshops, placements)
+  require explains_higher_choices(wanted, placements)
+
+  claim moves_nobody_who_signed(round.promises, placements)
+
+  places_only_applicants(wanted, placements)
+  prove every at, applicant in wanted {
+    every id: Int {
+      if has_turned_down(round.promises, applicant.id, id) {
+        rank_in(applicant.ranking, id) is none
+      }
+    }
+  } by {
+    signing_keeps_ranks(round.applicants[at], round.promises)
+  }
+
+  prove every applicant in wanted {
+    every placement in placements {
+      if placement.applicant == applicant.id {
+        every miss in placement.misses {
+          prefers(applicant.ranking, miss.workshop, placement.workshop)
+        }
+      }
+    }
+  }
+}
+
+// The only workshop that they could miss is the one that they got.
+pub proof fn staying_leaves_no_misses(
+  wanted: [Applicant],
+  promises: [Promise],
+  promise: Promise,
+  placements: [Placement],
+) {
+  require promise.signed, promises.has(promise)
+  require any applicant in wanted { applicant.id == promise.applicant }
+  require explains_higher_choices(wanted, placements), moves_nobody_who_signed(promises, placements)
+  claim every placement in placements {
+    if placement.applicant == promise.applicant and placement.workshop == promise.workshop {
+      placement.misses.is_empty()
+    }
+  } by {
+    prove if placement.misses.size > 0 { placement.misses[0].workshop == promise.workshop }
+  }
+}
