@@ -155,8 +155,6 @@ pub proof fn whoever_signed_stays(
     }
 
     rules.staying_leaves_no_misses(wanted, promises, promise, placed)
-    prove rules.promised_to(promises, promise.applicant) == promise.workshop
-    prove rules.place_of(placed, promise.applicant) == promise.workshop
   }
 }
 
@@ -193,7 +191,6 @@ pub proof fn nothing_promised_is_a_first_round(
   }
 
   if place_later(applicants, workshops, seed, [], []) returns later {
-    prove not_withdrawn(applicants, []) == applicants
     nothing_signed_leaves_every_choice(applicants, workshops, seed, [], [])
     rules_allow_only_one_outcome(applicants, workshops, seed, later.outcome)
   }

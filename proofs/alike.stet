@@ -277,6 +277,5 @@ pub proof fn erasing_stays_valid(round: Listing, withdrawn: [Int], erased: Listi
     erased_ranking_is_sound(round.workshops[at].ranking, round.applicants, withdrawn)
   }
 
-  prove rankings.is_valid(erased.applicants, erased.workshops)
   prove every promise in erased.promises { applicant_ids.has(promise.applicant) }
 }

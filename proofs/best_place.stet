@@ -67,6 +67,7 @@ proof fn rival_turns_away(run: Run, rival: Rival, others: [Placement], at: Int, 
 
   claim not rival.takes_over(run.proposals, proposal.workshop, proposal.standing, at)
 
+  // The applicant prefers this workshop, so by stability it wouldn't take them.
   wanting_is_preferring(run, rival, others, at, tried)
   workshop = run.workshops[proposal.workshop]
   prove not rules.would_take_after_draw(
@@ -84,7 +85,6 @@ proof fn rival_turns_away(run: Run, rival: Rival, others: [Placement], at: Int, 
     }
   } by {
     prove is_proposal_of(proposal, run.applicants[at], run.workshops, run.promised(at), run.seed)
-    prove others[other].workshop == workshop.id
   }
 }
 

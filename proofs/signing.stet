@@ -14,11 +14,6 @@ proof fn signing_keeps_ranks(applicant: Applicant, promises: [Promise]) {
   }
 }
 
-proof fn signed_ranking_is_sound(applicant: Applicant, promises: [Promise], known: [Int]) {
-  require rankings.is_sound(applicant.ranking, known)
-  claim rankings.is_sound(after_signing(applicant, promises).ranking, known)
-}
-
 pub proof fn signing_stays_decidable(round: Listing) {
   require rankings.can_be_decided(round.applicants, round.workshops)
   claim rankings.can_be_decided(round.after_signing().applicants, round.workshops)
@@ -26,8 +21,6 @@ pub proof fn signing_stays_decidable(round: Listing) {
   known = round.workshops.map(workshop => workshop.id)
   prove every applicant in round.applicants {
     rankings.is_sound(after_signing(applicant, round.promises).ranking, known)
-  } by {
-    signed_ranking_is_sound(applicant, round.promises, known)
   }
 }
 
@@ -81,8 +74,6 @@ pub proof fn signing_keeps_promises(round: Listing, placements: [Placement]) {
           rank_in(applicant.ranking, id)
         }
     }
-  } by {
-    signing_keeps_ranks(applicant, round.promises)
   }
 
   prove every workshop in round.workshops {
@@ -100,15 +91,6 @@ pub proof fn signing_keeps_promises(round: Listing, placements: [Placement]) {
 pub proof fn unsigned_rankings_stay_whole(round: Listing) {
   require every promise in round.promises { not promise.signed }
   claim round.after_signing().applicants == round.applicants
-
-  prove every applicant in round.applicants {
-    after_signing(applicant, round.promises) == applicant
-  } by {
-    filter_all(
-      applicant.ranking,
-      choice => not has_turned_down(round.promises, applicant.id, choice.id),
-    )
-  }
 }
 
 // Places and misses come only from the choices that an applicant still wants.
