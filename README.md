@@ -69,8 +69,8 @@ for 400 applicants with 8 choices each, and 0.3 s for 900 who each rank 300 work
 
 ## Explanations
 An applicant gets a `Miss` for each workshop that they ranked above the one they got, or for all
-their choices if they weren't placed. The best comes first. A `Miss` has a sentence for the letter,
-and the first of these reasons that's true:
+their choices if they weren't placed. That leaves out any that they turned down by signing. The best
+comes first. A `Miss` has a sentence for the letter, and the first of these reasons that's true:
 
 | Reason | The workshop |
 |-|-|
@@ -100,14 +100,14 @@ Someone who has withdrawn stays among the applicants, and may still be named in 
 promises. They get no entry among the placements. The library remembers nothing between calls, so
 list them as withdrawn in every round after that too.
 
-Two things differ from a first round:
+Apart from [signing](#signed-promises), two things differ from a first round:
 - A workshop takes those it promised before anyone else. Within each of those two groups, its ranking
   decides and then the draw.
 - An applicant takes their promised workshop before any other of equal rank.
 
 A promise counts only at its own workshop, only while both sides list each other, and never beyond
-the openings. Its holder still competes for their higher choices, and a seat that they leave is open
-to others.
+the openings. Unless they've signed, its holder still competes for their higher choices, and a seat
+that they leave is open to others.
 
 `later.Outcome` has the placements, misses and vacancies. `later.Changes` says who gets a new letter.
 It has a `Change` for each applicant whose place differs from their promise, withdrawn or not, in
@@ -121,11 +121,30 @@ first of these kinds that's true:
 | `ChangeKindMovedUp` | ranks the new workshop strictly higher |
 | `ChangeKindDisplaced` | lost the promised place in any other way |
 
-A late applicant who isn't placed has no change, so look among the placements for their first letter.
+A late applicant who isn't placed has no change, so look among the placements for their first letter,
+as `printLaterOutcome` does in the small caller.
 
 `PlaceLater` refuses all that `Place` does, even in the ranking of someone who has withdrawn. It also
 refuses a promise with an unknown applicant or workshop, two promises for one applicant, and a
 withdrawn ID that's unknown or repeated. It takes about as long as `Place`.
+
+### Signed promises
+A promise is unsigned unless you mark it, and you have to mark it again in each round.
+
+```go
+promises[1].Signed = true
+// Now 1 still gives up 10, but 2 stays at 20, and 10 has a vacancy.
+```
+
+Someone who has signed has turned down their other choices. They get no misses for those, and leave
+the seats there to others. You needn't edit their ranking, and all of it is still checked for
+mistakes. They can still withdraw. Anyone who misses their workshop hears the same reason as for any
+promise.
+
+Signing gives no stronger hold on the seat than any promise does. If one side no longer lists the
+other, or the workshop has too few openings and prefers others whom it promised, **someone who has
+signed is left unplaced**, and is among the changes. To let them compete for their other choices,
+unmark the promise and rerun the round with the same seed.
 
 ## Ties
 Each applicant draws one ticket, which counts at every workshop, and the lower ticket wins a tie. A
@@ -153,7 +172,8 @@ several seeds can pick who wins a tie.
 The claims are in [placements.stet](placements.stet), [rules.stet](rules.stet) and
 [proved.stet](proved.stet), and the arguments are in proofs/. Unless it runs out of memory, every
 call ends without a panic. These hold in a first round and in a later one. In a later one, they're
-about the applicants who haven't withdrawn, and a promise comes first in the two ways given above.
+about the applicants who haven't withdrawn and the choices that they haven't turned down by signing,
+and a promise comes first in the two ways given above.
 - No applicant would rather be at a workshop that would gladly take them, into an empty seat or over
   someone it got.
 - That's still so when a tie on either side counts as a preference for the lower ticket, or for the
@@ -174,6 +194,9 @@ about the applicants who haven't withdrawn, and a promise comes first in the two
 Of a later round, it's also proved that:
 - Someone who hasn't withdrawn keeps their promised place or gets one that they rank strictly higher,
   provided both sides still list each other and the workshop has openings for all such promises.
+- Someone who has signed is never placed at another workshop, and gets no miss for one. On the
+  conditions just above, they stay, have no misses and aren't among the changes.
+- If nobody has signed, all of these rules hold of everyone's whole ranking.
 - Someone who has withdrawn has no placement. The placements, misses and vacancies are the same as if
   they had never applied, been ranked or been promised a place.
 - With no promises or withdrawals, the placements, misses and vacancies are a first round's.
@@ -192,12 +215,13 @@ rule relies on a check at run time.
 ## What's only tested
 - The tickets are the hashes described above, and over many seeds a low ID wins a tie no more often
   than a high one. That matters if the service hands out IDs in order of sign-up.
-- The wording of the five explanations, which name nobody, and of the twelve errors.
+- The wording of the five explanations, which name nobody and never mention signing, and of the
+  twelve errors.
 - The generated Go, including calls from several goroutines. Go tests check a first round's
   placements and seats, and a later round's promises, again for up to 20,000 applicants. For up to
   3,000, they compare the whole outcome and the changes with a plain version that works out its own
   tickets.
-- The small caller, including how it turns placements into promises.
+- The small caller, including how it turns placements into promises and answers late applicants.
 
 As a check on the claims themselves, the places are also compared with a search of every assignment
-on 3,000 small first rounds, and as many later ones.
+on 3,000 small first rounds, as many later ones, and as many again in which some have signed.

@@ -22,6 +22,7 @@ pub data Placement {
   // This is none if they weren't placed.
   workshop: Int?,
   // The choices that they ranked higher, or all of them if they weren't placed. The best is first.
+  // Those that they turned down by signing are left out.
   misses: List<Miss>,
 }
 
