@@ -141,10 +141,15 @@ the seats there to others. You needn't edit their ranking, and all of it is stil
 mistakes. They can still withdraw. Anyone who misses their workshop hears the same reason as for any
 promise.
 
-Signing gives no stronger hold on the seat than any promise does. If one side no longer lists the
-other, or the workshop has too few openings and prefers others whom it promised, **someone who has
-signed is left unplaced**, and is among the changes. To let them compete for their other choices,
-unmark the promise and rerun the round with the same seed.
+Signing gives no stronger hold on the seat than any promise does. Where a workshop has too few
+openings for its promises, its ranking decides and then the draw, whoever has signed. If they lose
+there, or one side no longer lists the other, **someone who has signed is left unplaced**, and is
+among the changes. To let them compete for their other choices, unmark the promise and rerun the
+round with the same seed.
+
+`promisesOf` makes no promise for someone who is unplaced, so they compete again in the next round.
+It marks whichever place a signer now has, so take them off its list when they lose the one they
+signed for.
 
 ## Ties
 Each applicant draws one ticket, which counts at every workshop, and the lower ticket wins a tie. A
@@ -170,47 +175,52 @@ several seeds can pick who wins a tie.
 
 ## What's proved
 The claims are in [placements.stet](placements.stet), [rules.stet](rules.stet) and
-[proved.stet](proved.stet), and the arguments are in proofs/. Unless it runs out of memory, every
-call ends without a panic. These hold in a first round and in a later one. In a later one, they're
-about the applicants who haven't withdrawn and the choices that they haven't turned down by signing,
-and a promise comes first in the two ways given above.
-- No applicant would rather be at a workshop that would gladly take them, into an empty seat or over
-  someone it got.
-- That's still so when a tie on either side counts as a preference for the lower ticket, or for the
-  lower ID if the tickets are equal. So the draw settles applicants' own ties as well as workshops'.
-- Once the draw has broken the ties, each applicant gets the best place that any stable assignment
-  gives them.
+[proved.stet](proved.stet), and the arguments are in proofs/.
+
+**In every round:**
+- The placements are *stable*: no applicant would rather be at a workshop that would gladly take
+  them, into an empty seat or over someone it got.
+- The draw settles both sides' ties. The placements are still stable if winning it counts as being
+  preferred, and no other placements that are stable in that sense give anyone a better place.
 - Every applicant appears exactly once, and is placed only if both sides listed each other.
 - No workshop gets more apprentices than it asked for, and the unfilled seats are exactly right.
-- Each applicant hears about every higher choice, once, and about no other workshop. The best comes
-  first, and tied ones come in order of ID.
+- Each applicant gets one miss for each higher choice, and none for any other workshop. The best
+  comes first, and tied ones come in order of ID.
 - Each reason is the first true one in the table, and its sentence depends only on the reason. If
   it's a lost draw, nobody of the same rank got in with a higher ticket.
 - Only one outcome keeps all of the rules above. So a later version that keeps them, with the same
   tickets and wording, gives the same outcome.
-- The same rankings and seed give the same outcome, in whatever order the applicants and workshops
-  are listed, and in whatever order the lines of each ranking are.
+- The order of the input makes no difference to the outcome or the changes. That goes for the
+  applicants, the workshops, each ranking's lines, the promises and the withdrawals.
+- A round is refused if it has one of the mistakes listed for it above, and only then. The error
+  names a mistake that the round really has.
+- Unless it runs out of memory, every call ends without a panic.
 
-Of a later round, it's also proved that:
-- Someone who hasn't withdrawn keeps their promised place or gets one that they rank strictly higher,
-  provided both sides still list each other and the workshop has openings for all such promises.
-- Someone who has signed is never placed at another workshop, and gets no miss for one. On the
-  conditions just above, they stay, have no misses and aren't among the changes.
-- If nobody has signed, all of these rules hold of everyone's whole ranking.
+**In a later round,** the rules on places and misses are read with three differences:
+- Promises come first. A workshop takes those it promised even over someone it ranks higher, and an
+  applicant takes their promised workshop before any other of equal rank.
+- Those who have withdrawn are left out.
+- Someone who has signed wants only their promised workshop. Everyone else's whole ranking counts.
+
+It's also proved of a later round that:
+- A promise is kept, or its holder gets a place that they rank strictly higher, on three conditions:
+  they haven't withdrawn, both sides still list each other, and the workshop has openings for all of
+  its promises that meet the first two.
+- Someone who has signed isn't placed at another workshop, and gets no miss for one. On those three
+  conditions they stay, have no misses and aren't among the changes. Otherwise they can be left
+  unplaced.
 - Someone who has withdrawn has no placement. The placements, misses and vacancies are the same as if
   they had never applied, been ranked or been promised a place.
 - With no promises or withdrawals, the placements, misses and vacancies are a first round's.
 - The changes are exactly as described above, each with the first true kind.
-- No order of the input makes a difference, to the changes either. That includes the order of the
-  promises and the withdrawals.
 
-Either round is refused if it has one of the mistakes listed for it above, and only then. The error's
-kind and IDs are those of a mistake that the round really has.
-
-The proofs stop at the Stet source of `place` and `place_later`, and take the tickets, the sentences
-and the promises as given. They would still hold for a draw that favored low IDs, a seed that was
-picked to favor someone, a sentence that said the wrong thing, or a promise that no letter made. No
-rule relies on a check at run time.
+**What the proofs leave out.** They cover the Stet source of `place` and `place_later`, and not the
+Go that's made from it.
+- Each round knows only the promises, signed marks and withdrawals that you pass to it. If you leave
+  one out, a promised seat can be given away, a signer moved or someone who withdrew placed, with no
+  error.
+- They take the seed, the tickets and the sentences as given. They would still hold for a draw that
+  favored low IDs, a seed that was picked to favor someone, or a sentence that said the wrong thing.
 
 ## What's only tested
 - The tickets are the hashes described above, and over many seeds a low ID wins a tie no more often
