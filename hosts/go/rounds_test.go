@@ -1,0 +1,127 @@
+package main
+
+// One round after another through the small caller, which makes each round's promises from the round
+// before. The owner's cases call Ada, Ben and Cleo 1, 2 and 3, the bakery 10 and the cabinetmaker 20.
+
+import (
+	"strings"
+	"testing"
+
+	"stet/placements"
+)
+
+type signature struct{ applicant, workshop int }
+
+// What the coordinator keeps from one round to the next.
+type records struct {
+	applicants []placements.Applicant
+	workshops  []placements.Workshop
+	late       []placements.Applicant
+	signatures []signature
+	withdrawn  []int
+	outcome    placements.Outcome // The latest round's.
+}
+
+func (r *records) runFirst(t *testing.T) (printed string) {
+	t.Helper()
+	outcome, err := placements.Place(r.applicants, r.workshops, 2027)
+	if err != nil {
+		t.Fatal(err)
+	}
+	r.outcome = outcome
+	var out strings.Builder
+	printOutcome(&out, outcome)
+	return out.String()
+}
+
+func (r *records) runLater(t *testing.T) (printed string) {
+	t.Helper()
+	var signers []int
+	for _, signature := range r.signatures {
+		signers = append(signers, signature.applicant)
+	}
+	later, err := placements.PlaceLater(r.applicants, r.workshops, 2027, promisesOf(r.outcome, signers), r.withdrawn)
+	if err != nil {
+		t.Fatal(err)
+	}
+	r.outcome = later.Outcome
+	var out strings.Builder
+	printLaterOutcome(&out, later, r.late)
+	return out.String()
+}
+
+// A ranking with no ties, best first.
+func inOrder(ids ...int) (list ranking) {
+	for rank, id := range ids {
+		list = append(list, placements.Choice{ID: id, Rank: rank})
+	}
+	return list
+}
+
+func expectLines(t *testing.T, printed string, lines ...string) {
+	t.Helper()
+	if want := strings.Join(lines, "\n") + "\n"; printed != want {
+		t.Fatalf("got:\n%swant:\n%s", printed, want)
+	}
+}
+
+func TestSignatureDoesNotFollowItsHolderElsewhere(t *testing.T) {
+	r := records{
+		applicants: []placements.Applicant{
+			{ID: ada, Ranking: inOrder(bakery, cabinets)},
+			{ID: ben, Ranking: inOrder(bakery, cabinets)},
+		},
+		workshops: []placements.Workshop{
+			{ID: bakery, Openings: 2, Ranking: inOrder(ben, ada)},
+			{ID: cabinets, Openings: 1, Ranking: inOrder(ada, ben)},
+		},
+	}
+	expectLines(t, r.runFirst(t),
+		"Dear Ada, you have a place at Rye Street Bakery.",
+		"Dear Ben, you have a place at Rye Street Bakery.",
+		"Unfilled seats at Dovetail Cabinets: 1")
+
+	r.signatures = []signature{{ada, bakery}}
+	r.workshops[0].Openings = 1
+	expectLines(t, r.runLater(t),
+		"[Ada: displaced, from Rye Street Bakery to no place]",
+		"Dear Ada, we're sorry that we couldn't place you.",
+		"  Rye Street Bakery: This workshop listed you, but its seats went to applicants it preferred.",
+		"Unfilled seats at Dovetail Cabinets: 1")
+	expectLines(t, r.runLater(t),
+		"[Ada: newly_placed, from no place to Dovetail Cabinets]",
+		"Dear Ada, you have a place at Dovetail Cabinets.",
+		"  Rye Street Bakery: This workshop listed you, but its seats went to applicants it preferred.")
+
+	r.withdrawn = []int{ben}
+	expectLines(t, r.runLater(t),
+		"[Ada: moved_up, from Dovetail Cabinets to Rye Street Bakery]",
+		"Dear Ada, you have a place at Rye Street Bakery.",
+		"[Ben: gave_up, from Rye Street Bakery to no place]",
+		"Dear Ben, thank you for telling us that you've withdrawn.",
+		"Unfilled seats at Dovetail Cabinets: 1")
+}
+
+func TestSignatureLasts(t *testing.T) {
+	r := records{
+		applicants: []placements.Applicant{
+			{ID: ada, Ranking: inOrder(bakery)},
+			{ID: ben, Ranking: inOrder(bakery, cabinets)},
+		},
+		workshops: []placements.Workshop{
+			{ID: bakery, Openings: 1, Ranking: inOrder(ada, ben)},
+			{ID: cabinets, Openings: 1, Ranking: inOrder(ben)},
+		},
+	}
+	expectLines(t, r.runFirst(t),
+		"Dear Ada, you have a place at Rye Street Bakery.",
+		"Dear Ben, you have a place at Dovetail Cabinets.",
+		"  Rye Street Bakery: This workshop listed you, but its seats went to applicants it preferred.")
+
+	r.signatures, r.withdrawn = []signature{{ben, cabinets}}, []int{ada}
+	expectLines(t, r.runLater(t),
+		"[Ada: gave_up, from Rye Street Bakery to no place]",
+		"Dear Ada, thank you for telling us that you've withdrawn.",
+		"Unfilled seats at Rye Street Bakery: 1")
+	expectLines(t, r.runLater(t), "Unfilled seats at Rye Street Bakery: 1")
+}
