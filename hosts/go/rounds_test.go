@@ -4,6 +4,8 @@ package main
 // before. The owner's cases call Ada, Ben and Cleo 1, 2 and 3, the bakery 10 and the cabinetmaker 20.
 
 import (
+	"fmt"
+	"math/rand"
 	"strings"
 	"testing"
 
@@ -124,4 +126,82 @@ func TestSignatureLasts(t *testing.T) {
 		"Dear Ada, thank you for telling us that you've withdrawn.",
 		"Unfilled seats at Rye Street Bakery: 1")
 	expectLines(t, r.runLater(t), "Unfilled seats at Rye Street Bakery: 1")
+}
+
+// Where each applicant goes. Those who have no place are left out.
+func placesIn(outcome placements.Outcome) map[int]int {
+	places := map[int]int{}
+	for _, placement := range outcome.Placements {
+		if placement.Workshop != nil {
+			places[placement.Applicant] = *placement.Workshop
+		}
+	}
+	return places
+}
+
+// Tries many springs of the small caller's people, with drawn rankings and openings, until one fails.
+func forDrawnSprings(t *testing.T, try func(*testing.T, *records, *rand.Rand)) {
+	people, shops := []int{ada, ben, cleo, dev, edith, finn, gus}, []int{bakery, cabinets, bikes, pottery}
+	for seed := range int64(300) {
+		random := rand.New(rand.NewSource(seed))
+		rankSome := func(ids []int) (list ranking) {
+			for _, id := range ids {
+				if random.Intn(5) > 0 {
+					list = append(list, placements.Choice{ID: id, Rank: random.Intn(4)})
+				}
+			}
+			return list
+		}
+		var r records
+		for _, id := range people {
+			r.applicants = append(r.applicants, placements.Applicant{ID: id, Ranking: rankSome(shops)})
+		}
+		for _, id := range shops {
+			r.workshops = append(r.workshops, placements.Workshop{ID: id, Openings: random.Intn(3), Ranking: rankSome(people)})
+		}
+		if !t.Run(fmt.Sprint("spring ", seed), func(t *testing.T) { try(t, &r, random) }) {
+			return
+		}
+	}
+}
+
+const laterRounds = 8
+
+// Between rounds, some sign where they're placed, a few withdraw, and some workshops change their
+// openings or close. Nothing is ever taken off a list.
+func (r *records) drawNews(random *rand.Rand) {
+	for _, placement := range r.outcome.Placements {
+		if placement.Workshop != nil && random.Intn(3) == 0 {
+			r.signatures = append(r.signatures, signature{placement.Applicant, *placement.Workshop})
+		}
+		if random.Intn(20) == 0 {
+			r.withdrawn = append(r.withdrawn, placement.Applicant)
+		}
+	}
+	for at := range r.workshops {
+		if random.Intn(3) == 0 {
+			r.workshops[at].Openings = random.Intn(3)
+		}
+	}
+}
+
+// Here people lose the seat that they signed for, sign for another, and come back to the first.
+func TestPeopleAreHeldJustWhereTheySigned(t *testing.T) {
+	forDrawnSprings(t, func(t *testing.T, r *records, random *rand.Rand) {
+		r.runFirst(t)
+		for range laterRounds {
+			r.drawNews(random)
+			plain := spring{r.applicants, r.workshops, placesIn(r.outcome), map[int]bool{}, map[int]bool{}}
+			for _, signed := range r.signatures {
+				if plain.isPromised(signed.applicant, signed.workshop) {
+					plain.signed[signed.applicant] = true
+				}
+			}
+			for _, id := range r.withdrawn {
+				plain.withdrawn[id] = true
+			}
+			r.runLater(t)
+			plain.compareWithPlain(t, r.outcome, 2027)
+		}
+	})
 }
