@@ -44,6 +44,8 @@ signed has turned down their other choices, so "would rather" and "higher choice
 15. A promise is unsigned unless it's marked. Where nobody has signed, rules 1 to 13 hold of
     everyone's whole ranking.
 16. No letter says that anyone has signed. A signed place gives the same reasons as any promise.
+17. Nobody is treated as having signed at a workshop where they didn't sign. In the small caller, a
+    signature counts whenever its holder's promise is at its workshop.
 
 ## Other rules
 - "Would rather" and "over someone" are strict: a tie is not a preference.
@@ -52,3 +54,5 @@ signed has turned down their other choices, so "would rather" and "higher choice
 - A choice that the applicant tied with the one they got isn't a higher choice, and gets no reason.
   That's so even if it's the workshop that they were promised.
 - Someone who withdraws with no promise has no change, since they had no place and have none now.
+- In the small caller, someone may have signatures at several workshops. One counts again if they lose
+  that seat and later get it back.

@@ -148,8 +148,9 @@ among the changes. To let them compete for their other choices, unmark the promi
 round with the same seed.
 
 `promisesOf` makes no promise for someone who is unplaced, so they compete again in the next round.
-It marks whichever place a signer now has, so take them off its list when they lose the one they
-signed for.
+It takes a list of signatures, each of which names an applicant and a workshop. A signature counts
+whenever its holder's promise is at that workshop, and nowhere else, so you needn't take it off the
+list.
 
 ## Ties
 Each applicant draws one ticket, which counts at every workshop, and the lower ticket wins a tie. A

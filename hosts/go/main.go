@@ -61,7 +61,7 @@ func main() {
 	}
 	printOutcome(os.Stdout, outcome)
 
-	later, err := placeLater(outcome, []int{ada}, *laterSeed)
+	later, err := placeLater(outcome, []signature{{ada, bakery}}, *laterSeed)
 	if err != nil {
 		log.Fatal(err)
 	}
@@ -70,7 +70,7 @@ func main() {
 }
 
 // The bakery would now rather have Finn than anyone, but it has given its word.
-func placeLater(first placements.Outcome, signed []int, seed uint64) (placements.LaterOutcome, error) {
+func placeLater(first placements.Outcome, signatures []signature, seed uint64) (placements.LaterOutcome, error) {
 	workshopsNow := slices.Clone(workshops)
 	for at, workshop := range workshopsNow {
 		if workshop.ID == bakery || workshop.ID == bikes {
@@ -80,17 +80,21 @@ func placeLater(first placements.Outcome, signed []int, seed uint64) (placements
 
 	// Cleo stays among the applicants, and in the rankings and promises.
 	applicantsNow := slices.Concat(applicants, lateApplicants)
-	return placements.PlaceLater(applicantsNow, workshopsNow, seed, promisesOf(first, signed), []int{cleo})
+	return placements.PlaceLater(applicantsNow, workshopsNow, seed, promisesOf(first, signatures), []int{cleo})
 }
 
-// One round's placements are the next one's promises. The coordinator says who has signed theirs.
-func promisesOf(outcome placements.Outcome, signed []int) (promises []placements.Promise) {
+// The coordinator says who has signed, and at which workshop.
+type signature struct{ applicant, workshop int }
+
+// One round's placements are the next one's promises. A signature counts only while its holder's
+// promise is at that workshop, so old ones can stay on the list.
+func promisesOf(outcome placements.Outcome, signatures []signature) (promises []placements.Promise) {
 	for _, placement := range outcome.Placements {
 		if placement.Workshop != nil {
 			promises = append(promises, placements.Promise{
 				Applicant: placement.Applicant,
 				Workshop:  *placement.Workshop,
-				Signed:    slices.Contains(signed, placement.Applicant),
+				Signed:    slices.Contains(signatures, signature{placement.Applicant, *placement.Workshop}),
 			})
 		}
 	}

@@ -29,12 +29,12 @@ func Example() {
 	// Unfilled seats at Spoke & Chain: 1
 }
 
-func printLaterLetters(signed ...int) {
+func printLaterLetters(signatures ...signature) {
 	first, err := placements.Place(applicants, workshops, 2027)
 	if err != nil {
 		panic(err)
 	}
-	later, err := placeLater(first, signed, 2028)
+	later, err := placeLater(first, signatures, 2028)
 	if err != nil {
 		panic(err)
 	}
@@ -42,7 +42,7 @@ func printLaterLetters(signed ...int) {
 }
 
 func Example_later() {
-	printLaterLetters(ada)
+	printLaterLetters(signature{ada, bakery})
 	// Output:
 	// [Cleo: gave_up, from Dovetail Cabinets to no place]
 	// Dear Cleo, thank you for telling us that you've withdrawn.
@@ -58,7 +58,7 @@ func Example_later() {
 
 // Dev stays, and gets no new letter. The seat that Cleo leaves goes to the next in line.
 func Example_signed() {
-	printLaterLetters(dev)
+	printLaterLetters(signature{dev, bikes})
 	// Output:
 	// [Cleo: gave_up, from Dovetail Cabinets to no place]
 	// Dear Cleo, thank you for telling us that you've withdrawn.

@@ -12,8 +12,6 @@ import (
 	"stet/placements"
 )
 
-type signature struct{ applicant, workshop int }
-
 // What the coordinator keeps from one round to the next.
 type records struct {
 	applicants []placements.Applicant
@@ -38,11 +36,7 @@ func (r *records) runFirst(t *testing.T) (printed string) {
 
 func (r *records) runLater(t *testing.T) (printed string) {
 	t.Helper()
-	var signers []int
-	for _, signature := range r.signatures {
-		signers = append(signers, signature.applicant)
-	}
-	later, err := placements.PlaceLater(r.applicants, r.workshops, 2027, promisesOf(r.outcome, signers), r.withdrawn)
+	later, err := placements.PlaceLater(r.applicants, r.workshops, 2027, promisesOf(r.outcome, r.signatures), r.withdrawn)
 	if err != nil {
 		t.Fatal(err)
 	}
