@@ -413,3 +413,56 @@ test "a workshop with too many promises goes by its ranking and the draw, whoeve
   expect later.misses() == [(2, 10, reason)] and later.vacancies() == []
   expect later.letters() == [(2, :displaced, 10, none)]
 }
+
+// 1 has signed at 10, but their ranking leaves it out.
+fn slip_in_a_ranking() -> Round {
+  Round {
+    applicants: [applicant_with(1, [[20]]), applicant_with(2, [[10], [20]])],
+    workshops: [workshop_with(10, 1, [[2], [1]]), workshop_with(20, 1, [[1], [2]])],
+    promises: [signed_at(1, 10)],
+  }
+}
+
+fn Round.refusal(self) -> Text? {
+  _ = @run() catch problem { return problem.text() }
+  none
+}
+
+test "a round is refused if someone has signed at a workshop that they don't list" {
+  var round = slip_in_a_ranking()
+  if each(false, true) { round.applicants[0].ranking.clear() }
+  round.workshops[0].openings = each(1, 0)
+  expect round.refusal() == "applicant 1 has signed at workshop 10, but doesn't list it"
+}
+
+test "unmarking the promise mends that round" {
+  later = Round { ..slip_in_a_ranking(), promises: [promise_of(1, 10)] }.run()
+  expect later.letters() == [(1, :gave_up, 10, 20), (2, :newly_placed, none, 10)]
+}
+
+test "so does withdrawing, with the promise still marked" {
+  later = Round { ..slip_in_a_ranking(), withdrawn: [1] }.run()
+  expect later.letters() == [(1, :gave_up, 10, none), (2, :newly_placed, none, 10)]
+  expect later.vacancies() == [(20, 1)]
+}
+
+test "so does listing the workshop, even last" {
+  var round = slip_in_a_ranking()
+  round.applicants[0] = applicant_with(1, [[20], [10]])
+  later = round.run()
+  expect later.places() == [(1, 10), (2, 20)]
+  expect later.misses() == [(2, 10, :promised)]
+  expect later.letters() == [(2, :newly_placed, none, 20)]
+}
+
+test "a workshop that drops a signer displaces them, and the round isn't refused" {
+  round = Round {
+    applicants: [1, 2].map(id => applicant_with(id, [[10], [20]])),
+    workshops: [workshop_with(10, 1, [[2]]), workshop_with(20, 1, [[1], [2]])],
+    promises: [signed_at(1, 10)],
+  }
+
+  later = round.run()
+  expect later.misses() == [(1, 10, :not_listed)] and later.vacancies() == [(20, 1)]
+  expect later.letters() == [(1, :displaced, 10, none), (2, :newly_placed, none, 10)]
+}
