@@ -98,6 +98,14 @@ export fn place_later(
     rules.lists_changes(applicants, promises, withdrawn, result.outcome.placements, result.changes)
   }
 
+  claim if succeeds {
+    rules.signers_give_up_only_by_withdrawing(promises, withdrawn, result.changes)
+  }
+
+  claim if succeeds {
+    rules.tells_unplaced_signers_why(promises, result.outcome.placements)
+  }
+
   claim terminates
   claim never panics
 

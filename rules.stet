@@ -325,6 +325,34 @@ pub spec fn moves_nobody_who_signed(promises: [Promise], placements: [Placement]
   }
 }
 
+// Someone who has signed is listed as having given up only if they've withdrawn.
+pub spec fn signers_give_up_only_by_withdrawing(
+  promises: [Promise],
+  withdrawn: [Int],
+  changes: [Change],
+) -> Bool {
+  every promise in promises {
+    every change in changes {
+      if promise.signed and change.applicant == promise.applicant and change.kind is :gave_up {
+        withdrawn.has(promise.applicant)
+      }
+    }
+  }
+}
+
+// Someone who has signed and is left unplaced hears why they lost that workshop.
+pub spec fn tells_unplaced_signers_why(promises: [Promise], placements: [Placement]) -> Bool {
+  every promise in promises {
+    every placement in placements {
+      if promise.signed
+          and placement.applicant == promise.applicant
+          and placement.workshop is none {
+        any miss in placement.misses { miss.workshop == promise.workshop }
+      }
+    }
+  }
+}
+
 // Each workshop with seats left is listed once, in order of ID, with the right number.
 pub spec fn reports_vacancies(
   workshops: [Workshop],
