@@ -46,11 +46,14 @@ signed has turned down their other choices, so "would rather" and "higher choice
 16. No letter says that anyone has signed. A signed place gives the same reasons as any promise.
 17. Nobody is treated as having signed at a workshop where they didn't sign. In the small caller, a
     signature counts whenever its holder's promise is at its workshop.
+18. Someone who has signed is listed as *gave up* only if they've withdrawn. If they're left
+    unplaced, they get a miss for the workshop where they signed.
 
 ## Other rules
 - "Would rather" and "over someone" are strict: a tie is not a preference.
 - If a round has several mistakes, any one of them may be reported. Which one can depend on the order
-  of the input.
+  of the input. But a signer who doesn't list their workshop is reported only if the round has no
+  other kind of mistake.
 - A choice that the applicant tied with the one they got isn't a higher choice, and gets no reason.
   That's so even if it's the workshop that they were promised.
 - Someone who withdraws with no promise has no change, since they had no place and have none now.

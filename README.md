@@ -126,7 +126,8 @@ as `printLaterOutcome` does in the small caller.
 
 `PlaceLater` refuses all that `Place` does, even in the ranking of someone who has withdrawn. It also
 refuses a promise with an unknown applicant or workshop, two promises for one applicant, and a
-withdrawn ID that's unknown or repeated. It takes about as long as `Place`.
+withdrawn ID that's unknown or repeated. Last, it refuses a round in which someone has signed and
+hasn't withdrawn, but doesn't list that workshop. It takes about as long as `Place`.
 
 ### Signed promises
 A promise is unsigned unless you mark it, and you have to mark it again in each round.
@@ -141,9 +142,13 @@ the seats there to others. You needn't edit their ranking, and all of it is stil
 mistakes. They can still withdraw. Anyone who misses their workshop hears the same reason as for any
 promise.
 
+Their ranking has to list that workshop, at any rank, unless they've withdrawn. Otherwise the round is
+refused with "applicant 1 has signed at workshop 10, but doesn't list it". Find out which is wrong,
+and then mend the ranking, unmark the promise or list them as withdrawn.
+
 Signing gives no stronger hold on the seat than any promise does. Where a workshop has too few
 openings for its promises, its ranking decides and then the draw, whoever has signed. If they lose
-there, or one side no longer lists the other, **someone who has signed is left unplaced**, and is
+there, or the workshop no longer lists them, **someone who has signed is left unplaced**, and is
 among the changes. To let them compete for their other choices, unmark the promise and rerun the
 round with the same seed.
 
@@ -209,7 +214,8 @@ It's also proved of a later round that:
   its promises that meet the first two.
 - Someone who has signed isn't placed at another workshop, and gets no miss for one. On those three
   conditions they stay, have no misses and aren't among the changes. Otherwise they can be left
-  unplaced.
+  unplaced, and then get a miss for the workshop where they signed.
+- Someone who has signed is listed as *gave up* only if they've withdrawn.
 - Someone who has withdrawn has no placement. The placements, misses and vacancies are the same as if
   they had never applied, been ranked or been promised a place.
 - With no promises or withdrawals, the placements, misses and vacancies are a first round's.
@@ -227,7 +233,7 @@ Go that's made from it.
 - The tickets are the hashes described above, and over many seeds a low ID wins a tie no more often
   than a high one. That matters if the service hands out IDs in order of sign-up.
 - The wording of the five explanations, which name nobody and never mention signing, and of the
-  twelve errors.
+  thirteen errors.
 - The generated Go, including calls from several goroutines. Go tests check a first round's
   placements and seats, and a later round's promises, again for up to 20,000 applicants. For up to
   3,000, they compare the whole outcome and the changes with a plain version that works out its own

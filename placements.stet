@@ -66,8 +66,8 @@ export fn place(applicants: [Applicant], workshops: [Workshop], seed: u64) -> Ou
 // those it promised before anyone else, and an applicant takes their promised workshop before any
 // other of equal rank. The rest is as in `place`, and a fair draw needs a new random seed.
 // Someone who has signed goes to no other workshop, so they're unplaced if the promise can't be
-// kept. Those who have withdrawn stay among `applicants`, and rankings and promises may still name
-// them.
+// kept. They have to list the promised workshop, unless they've withdrawn. Those who have withdrawn
+// stay among `applicants`, and rankings and promises may still name them.
 export fn place_later(
   applicants: [Applicant],
   workshops: [Workshop],
@@ -136,6 +136,8 @@ export fn place_later(
   proof rules.stability_keeps_promises(wanted, decided.placements, seed)
   proof rules.signing_keeps_promises(given, decided.placements)
   proof rules.signing_stops_moves(given, decided.placements)
+  spec whole = rules.Listing { applicants, workshops, promises }
+  proof rules.signing_leaves_a_reason(whole, withdrawn, decided.placements)
   changed = changes_of(everyone, promises, withdrawn, decided.placements)
   LaterOutcome { outcome: decided, changes: changed }
 }

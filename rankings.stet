@@ -31,6 +31,7 @@ pub type Problem =
   | promised_twice(applicant: Int)
   | unknown_withdrawal(applicant: Int)
   | withdrawn_twice(applicant: Int)
+  | signed_but_not_listed(applicant: Int, workshop: Int)
 
 Problem is Shown {
   fn text(self) -> Text {
@@ -49,6 +50,8 @@ Problem is Shown {
       :promised_twice(id) => "applicant {id} has two promises"
       :unknown_withdrawal(id) => "applicant {id} has withdrawn, but isn't among the applicants"
       :withdrawn_twice(id) => "applicant {id} has withdrawn twice"
+      :signed_but_not_listed(id, at) =>
+        "applicant {id} has signed at workshop {at}, but doesn't list it"
     }
   }
 }
@@ -117,7 +120,26 @@ pub spec fn is_valid_later(
       applicant_ids.has(promise.applicant) and workshop_ids.has(promise.workshop)
     })
     and withdrawn.all_distinct(id => id)
-    and every id in withdrawn { applicant_ids.has(id) }
+    and (every id in withdrawn { applicant_ids.has(id) })
+    and signers_list_their_workshops(applicants, promises, withdrawn)
+}
+
+pub spec fn signers_list_their_workshops(
+  applicants: [Applicant],
+  promises: [Promise],
+  withdrawn: [Int],
+) -> Bool {
+  every applicant in applicants {
+    every promise in promises { not is_signed_but_not_listed(applicant, promise, withdrawn) }
+  }
+}
+
+// The applicant has signed this promise and hasn't withdrawn, but doesn't list its workshop.
+spec fn is_signed_but_not_listed(applicant: Applicant, promise: Promise, withdrawn: [Int]) -> Bool {
+  promise.signed
+    and promise.applicant == applicant.id
+    and not withdrawn.has(applicant.id)
+    and every choice in applicant.ranking { choice.id != promise.workshop }
 }
 
 pub spec fn has_later_mistake(
@@ -137,6 +159,11 @@ pub spec fn has_later_mistake(
     :promised_twice(id) => has_twice(promises.map(promise => promise.applicant), id)
     :unknown_withdrawal(id) => withdrawn.has(id) and not applicant_ids.has(id)
     :withdrawn_twice(id) => has_twice(withdrawn, id)
+    :signed_but_not_listed(id, at) => any applicant in applicants {
+      applicant.id == id and any promise in promises {
+        promise.workshop == at and is_signed_but_not_listed(applicant, promise, withdrawn)
+      }
+    }
     else => has_mistake(applicants, workshops, problem)
   }
 }
@@ -236,6 +263,36 @@ pub fn check_later(
   }
 
   if first_repeat(withdrawn) is some(id) { fail :withdrawn_twice(id) }
+
+  // This comes last, since another mistake, such as a mistyped ID, may be its cause.
+  check_signers(applicants, promises, withdrawn)
+}
+
+// If a signer doesn't list their workshop, nobody can tell whether the mark or the ranking is
+// wrong.
+fn check_signers(applicants: [Applicant], promises: [Promise], withdrawn: [Int]) fails Problem {
+  proved require promises.all_distinct(promise => promise.applicant)
+  claim succeeds == signers_list_their_workshops(applicants, promises, withdrawn)
+  claim if fails Problem(problem) {
+    problem is :signed_but_not_listed(id, at) and any applicant in applicants {
+      applicant.id == id and any promise in promises {
+        promise.workshop == at and is_signed_but_not_listed(applicant, promise, withdrawn)
+      }
+    }
+  }
+
+  claim never panics
+
+  gone = Set.of(withdrawn)
+  promise_of = Map.of(promises, promise => (promise.applicant, promise))
+  for applicant in applicants {
+    promise = promise_of.get(applicant.id) else continue
+    if promise.signed
+        and not gone.has(applicant.id)
+        and not applicant.ranking.any(choice => choice.id == promise.workshop) {
+      fail :signed_but_not_listed(applicant.id, promise.workshop)
+    }
+  }
 }
 
 pub fn applicants_by_id(applicants: [Applicant]) -> List<Applicant> {

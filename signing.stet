@@ -3,7 +3,7 @@
 import ./rankings { Applicant, Promise }
 import ./rules
 
-// Leaves each applicant who has signed with no choice but the promised workshop, if they list it.
+// Leaves each applicant who has signed with no choice but the promised workshop.
 pub fn drop_other_choices(edit applicants: List<Applicant>, promises: [Promise]) {
   proved require promises.all_distinct(promise => promise.applicant)
   claim applicants == (old applicants).map(applicant => rules.after_signing(applicant, promises))

@@ -204,6 +204,29 @@ pub proof fn stays_valid_later(
 
   permutation_distinct(one.promises, other.promises, promise => promise.applicant)
   permutation_has_same_items(withdrawn, other_withdrawn)
+  signers_still_list_their_workshops(one, other, withdrawn, other_withdrawn)
+}
+
+proof fn signers_still_list_their_workshops(
+  one: Listing,
+  other: Listing,
+  withdrawn: [Int],
+  other_withdrawn: [Int],
+) {
+  require has_applicants_like(other.applicants, one.applicants)
+  require is_permutation(one.promises, other.promises), is_permutation(withdrawn, other_withdrawn)
+  require rankings.signers_list_their_workshops(one.applicants, one.promises, withdrawn)
+  claim rankings.signers_list_their_workshops(other.applicants, other.promises, other_withdrawn)
+
+  permutation_has_same_items(one.promises, other.promises)
+  permutation_has_same_items(withdrawn, other_withdrawn)
+  prove every applicant in other.applicants {
+    every promise in one.promises {
+      if promise.signed and promise.applicant == applicant.id and not withdrawn.has(applicant.id) {
+        rank_in(applicant.ranking, promise.workshop) is not none
+      }
+    }
+  }
 }
 
 pub proof fn the_rest_are_alike(

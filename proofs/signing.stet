@@ -125,6 +125,27 @@ pub proof fn signing_stops_moves(round: Listing, placements: [Placement]) {
   }
 }
 
+// A signer still wants their workshop, so if they're unplaced it's a choice that fell through.
+pub proof fn signing_leaves_a_reason(round: Listing, withdrawn: [Int], placements: [Placement]) {
+  spec wanted = round.without(withdrawn).after_signing().applicants
+
+  require rankings.is_valid_later(round.applicants, round.workshops, round.promises, withdrawn)
+  require covers_everyone(wanted, placements), explains_higher_choices(wanted, placements)
+
+  claim tells_unplaced_signers_why(round.promises, placements)
+
+  places_only_applicants(wanted, placements)
+  prove every at, applicant in wanted {
+    every promise in round.promises {
+      if promise.signed and promise.applicant == applicant.id {
+        prefers(applicant.ranking, promise.workshop, none)
+      }
+    }
+  } by {
+    signing_keeps_ranks(round.without(withdrawn).applicants[at], round.promises)
+  }
+}
+
 // The only workshop that they could miss is the one that they got.
 pub proof fn staying_leaves_no_misses(
   wanted: [Applicant],

@@ -396,10 +396,7 @@ test "a signed place that can't be kept leaves its holder unplaced, with a lette
 
   round.applicants[0] = applicant_with(1, [[20]])
   round.workshops[0] = workshop_with(10, 1, [[1]])
-  left = round.run()
-  expect left.places() == [(1, none)]
-  expect left.misses() == [] and left.vacancies() == [(10, 1), (20, 1)]
-  expect left.letters() == [(1, :gave_up, 10, none)]
+  expect round.run() fails :signed_but_not_listed(1, 10)
 }
 
 test "a workshop with too many promises goes by its ranking and the draw, whoever has signed" {
@@ -453,6 +450,21 @@ test "so does listing the workshop, even last" {
   expect later.places() == [(1, 10), (2, 20)]
   expect later.misses() == [(2, 10, :promised)]
   expect later.letters() == [(2, :newly_placed, none, 20)]
+}
+
+test "any other mistake is reported before a slip in a signer's ranking" {
+  slip = slip_in_a_ranking()
+  expect Round { ..slip, withdrawn: [9] }.run() fails :unknown_withdrawal(9)
+  expect Round { ..slip, withdrawn: [2, 2] }.run() fails :withdrawn_twice(2)
+  expect Round { ..slip, promises: [signed_at(1, 30)] }.run() fails :unknown_promised_workshop(
+    1,
+    30,
+  )
+  expect Round { ..slip, promises: slip.promises + slip.promises }.run() fails :promised_twice(1)
+
+  var mistyped = slip_in_a_ranking()
+  mistyped.applicants[0] = applicant_with(1, [[11]])
+  expect mistyped.run() fails :unknown_workshop(1, 11)
 }
 
 test "a workshop that drops a signer displaces them, and the round isn't refused" {

@@ -57,9 +57,27 @@ fn made_up_later_round(seed: u64) -> Round {
   round
 }
 
-fn made_up_signed_round(seed: u64) -> Round {
+// The marks take no notice of the rankings either, so some of these rounds are refused.
+fn made_up_marked_round(seed: u64) -> Round {
   var round = made_up_later_round(seed), rng = random.new(seed +% (1 << 32))
   for edit promise in round.promises { promise.signed = rng.below(2) == 0 }
+  round
+}
+
+// The promise is signed, and its holder hasn't withdrawn but doesn't list the workshop.
+fn Round.is_slip(self, promise: Promise) -> Bool {
+  promise.signed
+    and not @withdrawn.has(promise.applicant)
+    and @applicants[promise.applicant].ranking.all(choice => choice.id != promise.workshop)
+}
+
+// Each slip is mended by unmarking the promise.
+fn made_up_signed_round(seed: u64) -> Round {
+  var round = made_up_marked_round(seed)
+  for at in 0..round.promises.size {
+    if round.is_slip(round.promises[at]) { round.promises[at].signed = false }
+  }
+
   round
 }
 
@@ -197,6 +215,23 @@ test "so does each applicant when some have signed" {
 
   // A round that ends the same unsigned doesn't show that signing was heeded.
   expect rounds_that_differ >= 500
+}
+
+test "just the rounds with a slip in a signer's ranking are refused" {
+  var refused = 0
+  for seed in 0..3000 {
+    round = made_up_marked_round(u64(seed))
+    slips = round.promises.filter(promise => round.is_slip(promise))
+    _ = round.run_later() catch problem {
+      expect slips.any(slip => problem == :signed_but_not_listed(slip.applicant, slip.workshop))
+      refused += 1
+      continue
+    }
+
+    expect slips == []
+  }
+
+  expect refused >= 200
 }
 
 test "shuffling the sign-ups and the lines of each ranking changes nothing" (seed: u64) {

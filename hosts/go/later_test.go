@@ -60,12 +60,18 @@ func (s spring) afterTheLetters(t testing.TB) spring {
 	return s
 }
 
-// Half of those with a promise sign, whether or not it can still be kept.
+// Half of those with a promise sign, whether or not it can still be kept. That leaves out anyone who
+// has crossed the workshop off without withdrawing, since the round would be refused.
 func (s spring) afterSigning() spring {
 	random := rand.New(rand.NewSource(3))
 	s.signed = map[int]bool{}
 	for _, applicant := range slices.Sorted(maps.Keys(s.promised)) {
 		s.signed[applicant] = random.Intn(2) == 0
+	}
+	for _, applicant := range s.applicants {
+		if _, isListed := rankIn(applicant.Ranking, s.promised[applicant.ID]); !isListed && !s.withdrawn[applicant.ID] {
+			delete(s.signed, applicant.ID)
+		}
 	}
 	return s
 }

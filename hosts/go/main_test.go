@@ -122,6 +122,7 @@ func TestLaterErrorsNameTheirIDs(t *testing.T) {
 		placements.ProblemPromisedTwice{Applicant: ada}:                               {promises: promises{{Applicant: ada, Workshop: bakery}, {Applicant: ada, Workshop: bikes}}},
 		placements.ProblemUnknownWithdrawal{Applicant: finn}:                          {withdrawn: []int{finn}},
 		placements.ProblemWithdrawnTwice{Applicant: ada}:                              {withdrawn: []int{ada, ada}},
+		placements.ProblemSignedButNotListed{Applicant: ada, Workshop: cabinets}:      {promises: promises{{Applicant: ada, Workshop: cabinets, Signed: true}}},
 	} {
 		if _, err := placements.PlaceLater(applicants, workshops, 2027, given.promises, given.withdrawn); !errors.Is(err, want) {
 			t.Errorf("got %#v, want %#v", err, want)
