@@ -149,13 +149,22 @@ and then mend the ranking, unmark the promise or list them as withdrawn.
 Signing gives no stronger hold on the seat than any promise does. Where a workshop has too few
 openings for its promises, its ranking decides and then the draw, whoever has signed. If they lose
 there, or the workshop no longer lists them, **someone who has signed is left unplaced**, and is
-among the changes. To let them compete for their other choices, unmark the promise and rerun the
-round with the same seed.
+among the changes. They have no promise in the next round, so there they compete for all their choices
+again. If none of this run's letters have gone out, you can instead unmark the promise and
+[rerun the round](#a-rerun-or-a-new-round).
 
-`promisesOf` makes no promise for someone who is unplaced, so they compete again in the next round.
-It takes a list of signatures, each of which names an applicant and a workshop. A signature counts
-whenever its holder's promise is at that workshop, and nowhere else, so you needn't take it off the
-list.
+`promisesOf` takes a list of signatures, each of which names an applicant and a workshop. A signature
+counts whenever its holder's promise is at that workshop, and nowhere else, so you needn't take it off
+the list.
+
+### A rerun or a new round
+A rerun runs the same round again, with the same seed and any corrections. **It replaces the earlier
+run, and is safe only while none of that run's letters have gone out.** It knows nothing of that run,
+so it can give a seat to someone else, and list no change for whoever was told that they had it.
+
+Once any of the letters have gone out, send the rest, and run a new later round with a new seed. Its
+promises are the places in those letters, along with the places of those who stayed and so got no
+letter. `promisesOf` makes them all from that run's outcome.
 
 ## Ties
 Each applicant draws one ticket, which counts at every workshop, and the lower ticket wins a tie. A

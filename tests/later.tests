@@ -478,3 +478,26 @@ test "a workshop that drops a signer displaces them, and the round isn't refused
   expect later.misses() == [(1, 10, :not_listed)] and later.vacancies() == [(20, 1)]
   expect later.letters() == [(1, :displaced, 10, none), (2, :newly_placed, none, 10)]
 }
+
+test "a new round keeps a place that a letter gave, where a rerun would take it back" {
+  round = Round {
+    applicants: [
+      applicant_with(1, [[10], [20]]),
+      applicant_with(2, [[10]]),
+      applicant_with(3, [[20]]),
+    ],
+    workshops: [workshop_with(10, 1, [[2], [1]]), workshop_with(20, 1, [[1], [3]])],
+    promises: [signed_at(1, 10), promise_of(2, 10)],
+  }
+
+  expect round.run().letters() == [(1, :displaced, 10, none), (3, :newly_placed, none, 20)]
+
+  next = Round { ..round, promises: [promise_of(2, 10), promise_of(3, 20)] }.run()
+  expect next.places() == [(1, none), (2, 10), (3, 20)]
+  expect next.misses() == [(1, 10, :outranked), (1, 20, :promised)]
+  expect next.changes == []
+
+  rerun = Round { ..round, promises: [promise_of(1, 10), promise_of(2, 10)] }.run()
+  expect rerun.places() == [(1, 20), (2, 10), (3, none)]
+  expect rerun.letters() == [(1, :displaced, 10, 20)]
+}
