@@ -166,6 +166,14 @@ Once any of the letters have gone out, send the rest, and run a new later round 
 promises are the places in those letters, along with the places of those who stayed and so got no
 letter. `promisesOf` makes them all from that run's outcome.
 
+### Closing a workshop
+Give it no openings, and leave the rankings and promises as they are. Everyone who was promised a place
+there is then among the changes.
+
+Don't take the workshop out: a round is refused if a promise names a workshop that isn't in it. And
+don't delete the promise to get past that. **Deleting a promise hides the loss from the changes,** so
+its holder can be left unplaced with no new letter.
+
 ## Ties
 Each applicant draws one ticket, which counts at every workshop, and the lower ticket wins a tie. A
 ticket is the first 16 hex digits of a SHA-256 hash of the seed and the ID, so anyone can check it:

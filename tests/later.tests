@@ -501,3 +501,24 @@ test "a new round keeps a place that a letter gave, where a rerun would take it 
   expect rerun.places() == [(1, 20), (2, 10), (3, none)]
   expect rerun.letters() == [(1, :displaced, 10, 20)]
 }
+
+test "a workshop closes by having no openings, and can't be taken out from under a promise" {
+  var round = Round {
+    applicants: [applicant_with(1, [[10]])],
+    workshops: [workshop_with(10, 0, [[1]])],
+    promises: [each(promise_of(1, 10), signed_at(1, 10))],
+  }
+
+  closed = round.run()
+  expect closed.misses() == [(1, 10, :no_openings)]
+  expect closed.letters() == [(1, :displaced, 10, none)]
+
+  round.workshops.clear()
+  round.applicants[0].ranking.clear()
+  expect round.refusal() == "applicant 1 is promised workshop 10, which isn't in this round"
+
+  // README.md warns that deleting the promise hides the loss.
+  round.promises.clear()
+  hidden = round.run()
+  expect hidden.places() == [(1, none)] and hidden.changes == []
+}

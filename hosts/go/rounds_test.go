@@ -5,7 +5,10 @@ package main
 
 import (
 	"fmt"
+	"maps"
 	"math/rand"
+	"regexp"
+	"slices"
 	"strings"
 	"testing"
 
@@ -196,6 +199,35 @@ func TestPeopleAreHeldJustWhereTheySigned(t *testing.T) {
 			}
 			r.runLater(t)
 			plain.compareWithPlain(t, r.outcome, 2027)
+		}
+	})
+}
+
+var opening = regexp.MustCompile(`(?m)^Dear (\w+), (?:you have a place at (.*)\.)?`)
+
+// For each name, the workshop that each of their letters gives them, or "" if it gives none.
+func lettersIn(printed string) map[string][]string {
+	letters := map[string][]string{}
+	for _, match := range opening.FindAllStringSubmatch(printed, -1) {
+		letters[match[1]] = append(letters[match[1]], match[2])
+	}
+	return letters
+}
+
+// The coordinator does as README.md says: once letters have gone out she runs a new round, and she
+// closes a workshop by giving it no openings.
+func TestEveryonesLastLetterGivesTheirPlace(t *testing.T) {
+	forDrawnSprings(t, func(t *testing.T, r *records, random *rand.Rand) {
+		told := lettersIn(r.runFirst(t))
+		for range laterRounds {
+			r.drawNews(random)
+			maps.Copy(told, lettersIn(r.runLater(t)))
+			places := placesIn(r.outcome)
+			for id, name := range applicantNames {
+				if place := workshopNames[places[id]]; !slices.Equal(told[name], []string{place}) {
+					t.Fatalf("%s was last told %q, but has %q", name, told[name], place)
+				}
+			}
 		}
 	})
 }
