@@ -231,3 +231,19 @@ func TestEveryonesLastLetterGivesTheirPlace(t *testing.T) {
 		}
 	})
 }
+
+func TestDisplacedLateApplicantGetsOneLetter(t *testing.T) {
+	r := records{workshops: []placements.Workshop{{ID: bakery, Openings: 2, Ranking: inOrder(ada, ben, cleo)}}}
+	for _, id := range []int{ada, ben, cleo} {
+		r.applicants = append(r.applicants, placements.Applicant{ID: id, Ranking: inOrder(bakery)})
+	}
+	r.runFirst(t)
+
+	r.workshops[0].Openings, r.late = 1, r.applicants[1:]
+	expectLines(t, r.runLater(t),
+		"[Ben: displaced, from Rye Street Bakery to no place]",
+		"Dear Ben, we're sorry that we couldn't place you.",
+		"  Rye Street Bakery: This workshop listed you, but its seats went to applicants it preferred.",
+		"Dear Cleo, we're sorry that we couldn't place you.",
+		"  Rye Street Bakery: This workshop listed you, but its seats went to applicants it preferred.")
+}
