@@ -247,3 +247,31 @@ func TestDisplacedLateApplicantGetsOneLetter(t *testing.T) {
 		"Dear Cleo, we're sorry that we couldn't place you.",
 		"  Rye Street Bakery: This workshop listed you, but its seats went to applicants it preferred.")
 }
+
+// The list of late applicants is never cleared here, and may name anyone, even more than once.
+func TestWhoeverIsOwedALetterGetsJustOne(t *testing.T) {
+	forDrawnSprings(t, func(t *testing.T, r *records, random *rand.Rand) {
+		r.runFirst(t)
+		isLate := map[int]bool{}
+		for range laterRounds {
+			r.drawNews(random)
+			late := r.applicants[random.Intn(len(r.applicants))]
+			r.late, isLate[late.ID] = append(r.late, late), true
+
+			before := placesIn(r.outcome)
+			letters := lettersIn(r.runLater(t))
+			after := placesIn(r.outcome)
+			for id, name := range applicantNames {
+				_, isPlaced := after[id]
+				isWaiting := isLate[id] && !isPlaced && !slices.Contains(r.withdrawn, id)
+				owed := 0
+				if before[id] != after[id] || isWaiting {
+					owed = 1
+				}
+				if len(letters[name]) != owed {
+					t.Fatalf("%s got %d letters, and is owed %d", name, len(letters[name]), owed)
+				}
+			}
+		}
+	})
+}
