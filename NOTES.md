@@ -48,6 +48,7 @@ signed has turned down their other choices, so "would rather" and "higher choice
     signature counts whenever its holder's promise is at its workshop.
 18. Someone who has signed is listed as *gave up* only if they've withdrawn. If they're left
     unplaced, they get a miss for the workshop where they signed.
+19. Nobody gets two letters from one round.
 
 ## Other rules
 - "Would rather" and "over someone" are strict: a tie is not a preference.
@@ -59,3 +60,5 @@ signed has turned down their other choices, so "would rather" and "higher choice
 - Someone who withdraws with no promise has no change, since they had no place and have none now.
 - In the small caller, someone may have signatures at several workshops. One counts again if they lose
   that seat and later get it back.
+- In the small caller, someone who is unplaced gets a refusal in each round while they're on the list
+  of late applicants.

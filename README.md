@@ -122,7 +122,8 @@ first of these kinds that's true:
 | `ChangeKindDisplaced` | lost the promised place in any other way |
 
 A late applicant who isn't placed has no change, so look among the placements for their first letter,
-as `printLaterOutcome` does in the small caller.
+as `printLaterOutcome` does in the small caller. Skip anyone who already has a letter from this round,
+such as a late applicant who had a promise and lost it.
 
 `PlaceLater` refuses all that `Place` does, even in the ranking of someone who has withdrawn. It also
 refuses a promise with an unknown applicant or workshop, two promises for one applicant, and a

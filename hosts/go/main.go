@@ -106,7 +106,9 @@ func printLaterOutcome(out io.Writer, later placements.LaterOutcome, late []plac
 	for _, placement := range later.Outcome.Placements {
 		placementOf[placement.Applicant] = placement
 	}
+	hasLetter := map[int]bool{}
 	for _, change := range later.Changes {
+		hasLetter[change.Applicant] = true
 		name := applicantNames[change.Applicant]
 		fmt.Fprintf(out, "[%s: %s, from %s to %s]\n", name, change.Kind, nameOf(change.Promised), nameOf(change.Workshop))
 		if placement, isStaying := placementOf[change.Applicant]; isStaying {
@@ -115,9 +117,10 @@ func printLaterOutcome(out io.Writer, later placements.LaterOutcome, late []plac
 			fmt.Fprintf(out, "Dear %s, thank you for telling us that you've withdrawn.\n", name)
 		}
 	}
-	// A late applicant who isn't placed has no change, but is still owed an answer.
+	// A late applicant who isn't placed may have no change, but is still owed an answer.
 	for _, applicant := range late {
-		if placement, isStaying := placementOf[applicant.ID]; isStaying && placement.Workshop == nil {
+		if placement, isStaying := placementOf[applicant.ID]; isStaying && placement.Workshop == nil && !hasLetter[applicant.ID] {
+			hasLetter[applicant.ID] = true
 			printLetter(out, placement)
 		}
 	}
