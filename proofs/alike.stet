@@ -218,8 +218,6 @@ proof fn signers_still_list_their_workshops(
   require rankings.signers_list_their_workshops(one.applicants, one.promises, withdrawn)
   claim rankings.signers_list_their_workshops(other.applicants, other.promises, other_withdrawn)
 
-  permutation_has_same_items(one.promises, other.promises)
-  permutation_has_same_items(withdrawn, other_withdrawn)
   prove every applicant in other.applicants {
     every promise in one.promises {
       if promise.signed and promise.applicant == applicant.id and not withdrawn.has(applicant.id) {
