@@ -1,15 +1,7 @@
 # Notes
 
 ## Open questions
-- **What should happen to someone who has signed, if their promise can't be kept?** The workshop may
-  have cut its openings, or one side may no longer list the other. Rules 2 and 3 forbid keeping them
-  there, and rule 14 forbids moving them. So they're left unplaced, even if another choice has an
-  empty seat, and rule 13 lists them among the changes. To let them compete elsewhere, the
-  coordinator unmarks the promise and reruns the round.
-- **Should a signed promise come before an unsigned one, where a workshop has too few openings for
-  both?** It doesn't: the workshop's ranking decides and then the draw, as between any promises. So
-  the one who signed can lose the seat. Putting them first would break rule 1, since the workshop
-  would gladly take the other over them.
+None.
 
 ## Rules that must always hold
 They hold in a first round and in a later one. In a later round, a workshop takes those it promised

@@ -232,8 +232,9 @@ It's also proved of a later round that:
   its promises that meet the first two.
 - Someone who has signed isn't placed at another workshop, and gets no miss for one. On those three
   conditions they stay, have no misses and aren't among the changes. Otherwise they can be left
-  unplaced, and then get a miss for the workshop where they signed.
-- Someone who has signed is listed as *gave up* only if they've withdrawn.
+  unplaced.
+- Someone who has signed and hasn't withdrawn is never listed as *gave up*. If they're left unplaced,
+  they get a miss for the workshop where they signed.
 - Someone who has withdrawn has no placement. The placements, misses and vacancies are the same as if
   they had never applied, been ranked or been promised a place.
 - With no promises or withdrawals, the placements, misses and vacancies are a first round's.
@@ -256,7 +257,8 @@ Go that's made from it.
   placements and seats, and a later round's promises, again for up to 20,000 applicants. For up to
   3,000, they compare the whole outcome and the changes with a plain version that works out its own
   tickets.
-- The small caller, including how it turns placements into promises and answers late applicants.
+- The small caller. In 300 drawn springs of nine rounds, people are held just where they signed,
+  whoever is owed a letter gets just one, and everyone's last letter gives the place that they have.
 
 As a check on the claims themselves, the places are also compared with a search of every assignment
 on 3,000 small first rounds, as many later ones, and as many again in which some have signed.

@@ -1,4 +1,5 @@
 # Reviews
+Of the points for the owner below, 1, 2, 3, 6, 7 and 10 have since been settled, as README.md describes.
 
 ## 2027-01-06, after signed promises
 **No bug found.** All of this went through a release build of the Go package.
