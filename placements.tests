@@ -1,15 +1,11 @@
 import ./draw
-import ./helpers { applicant_with, workshop_with }
+import ./helpers { applicant_with, places_in, workshop_with }
 import ./outcome { Reason, Vacancy }
 
 const bakery = 10
 const cabinets = 20
 const bikes = 30
 const pottery = 40
-
-fn Outcome.pairs(self) -> List<(Int, Int?)> {
-  @placements.map(placement => (placement.applicant, placement.workshop))
-}
 
 fn Outcome.misses(self, at: Size) -> List<(Int, Reason)> {
   @placements[at].misses.map(miss => (miss.workshop, miss.reason))
@@ -35,7 +31,7 @@ test "placements and unfilled seats come back in order of ID" {
     workshop_with(bakery, 1, [[2], [3], [1]]),
   ]
   placed = place(applicants, workshops, 1)
-  expect placed.pairs() == [(1, bikes), (2, bakery), (3, none)]
+  expect places_in(placed) == [(1, bikes), (2, bakery), (3, none)]
   expect placed.vacancies
     == [Vacancy { workshop: cabinets, seats: 1 }, Vacancy { workshop: bikes, seats: 2 }]
 }
@@ -43,7 +39,7 @@ test "placements and unfilled seats come back in order of ID" {
 test "a seat stays empty unless both sides listed each other" {
   applicants = [applicant_with(1, [[bakery]]), applicant_with(2, [])]
   placed = place(applicants, [workshop_with(bakery, 2, [[2]])], 1)
-  expect placed.pairs() == [(1, none), (2, none)]
+  expect places_in(placed) == [(1, none), (2, none)]
   expect placed.vacancies == [Vacancy { workshop: bakery, seats: 2 }]
 }
 
@@ -53,14 +49,14 @@ test "ranks count, and not the order of a ranking's lines" {
     rankings.Choice { id: bikes, rank: Int.min_value() },
   ]
   workshops = [workshop_with(bakery, 1, [[1]]), workshop_with(bikes, Int.max_value(), [[1]])]
-  expect place([Applicant { id: 1, ranking }], workshops, 1).pairs() == [(1, bikes)]
+  expect places_in(place([Applicant { id: 1, ranking }], workshops, 1)) == [(1, bikes)]
 }
 
 // With this seed, draw.tests shows that 1 has the lower ticket.
 test "a workshop's tie goes to the lower ticket" {
   applicants = [applicant_with(2, [[bakery]]), applicant_with(1, [[bakery]])]
   placed = place(applicants, [workshop_with(bakery, 1, [[2, 1]])], 2027)
-  expect placed.pairs() == [(1, bakery), (2, none)]
+  expect places_in(placed) == [(1, bakery), (2, none)]
 }
 
 // `printf '2027 applicant 1 workshop 10' | sha256sum` and the like give applicant 1 the tickets
@@ -68,7 +64,7 @@ test "a workshop's tie goes to the lower ticket" {
 test "an applicant's own tie goes to the lower ticket" {
   applicants = [1, 2].map(id => applicant_with(id, [[bakery, cabinets]]))
   workshops = [bakery, cabinets].map(id => workshop_with(id, 2, [[1, 2]]))
-  expect place(applicants, workshops, 2027).pairs() == [(1, bakery), (2, cabinets)]
+  expect places_in(place(applicants, workshops, 2027)) == [(1, bakery), (2, cabinets)]
 }
 
 // A fair draw gives each of them 300 wins, with a standard deviation of 14.
@@ -164,7 +160,7 @@ test "a workshop's tie between equal tickets goes to the lower ID" {
     workshop_with(bikes, 1, [[last], [low_twin]]),
   ]
   placed = place(applicants, workshops, 2027)
-  expect placed.pairs() == [(low_twin, bakery), (high_twin, none), (last, bikes)]
+  expect places_in(placed) == [(low_twin, bakery), (high_twin, none), (last, bikes)]
   expect placed.misses(1) == [(bakery, :lost_draw)]
 }
 
@@ -174,5 +170,5 @@ test "an applicant's tie between equal tickets goes to the lower ID" {
 
   ids = each([low_twin_shop, high_twin_shop], [high_twin_shop, low_twin_shop])
   workshops = ids.map(id => workshop_with(id, 1, [[1]]))
-  expect place([applicant_with(1, [ids])], workshops, 2027).pairs() == [(1, low_twin_shop)]
+  expect places_in(place([applicant_with(1, [ids])], workshops, 2027)) == [(1, low_twin_shop)]
 }

@@ -1,4 +1,4 @@
-import ./helpers { applicant_with, promise_of, workshop_with }
+import ./helpers { Round, applicant_with, promise_of, workshop_with }
 
 test "an empty round, empty rankings and no openings are all valid" {
   check([], [])
@@ -42,59 +42,56 @@ test "a ranking can't name someone twice" {
   ) fails :applicant_listed_twice(10, 1)
 }
 
-fn message_for(applicants: [Applicant], workshops: [Workshop]) -> Text {
-  check(applicants, workshops) catch problem { return problem.text() }
-  panic("the round has no mistake")
-}
-
 // The coordinator mends her records from these, so each has to name the right side and IDs.
 test "each mistake is put into words" {
   ann = applicant_with(1, [])
   bakery = workshop_with(10, 1, [])
-  expect message_for([ann, ann], []) == "two applicants have the ID 1"
-  expect message_for([], [bakery, bakery]) == "two workshops have the ID 10"
-  expect message_for([], [workshop_with(10, -1, [])])
+  expect Round { applicants: [ann, ann] }.refusal() == "two applicants have the ID 1"
+  expect Round { workshops: [bakery, bakery] }.refusal() == "two workshops have the ID 10"
+  expect Round { workshops: [workshop_with(10, -1, [])] }.refusal()
     == "workshop 10 has a negative number of openings"
-  expect message_for([applicant_with(1, [[11]])], [bakery])
+  expect Round { applicants: [applicant_with(1, [[11]])], workshops: [bakery] }.refusal()
     == "applicant 1 ranks workshop 11, which isn't in this round"
-  expect message_for([ann], [workshop_with(10, 1, [[2]])])
+  expect Round { applicants: [ann], workshops: [workshop_with(10, 1, [[2]])] }.refusal()
     == "workshop 10 ranks applicant 2, who isn't in this round"
-  expect message_for([applicant_with(1, [[10], [10]])], [bakery])
+  expect Round { applicants: [applicant_with(1, [[10], [10]])], workshops: [bakery] }.refusal()
     == "applicant 1 ranks workshop 10 twice"
-  expect message_for([ann], [workshop_with(10, 1, [[1, 1]])])
+  expect Round { applicants: [ann], workshops: [workshop_with(10, 1, [[1, 1]])] }.refusal()
     == "workshop 10 ranks applicant 1 twice"
 }
 
-fn check_later_with(promises: [Promise], withdrawn: [Int]) fails Problem {
-  applicants = [1, 2].map(id => applicant_with(id, []))
-  check_later(applicants, [10, 20].map(id => workshop_with(id, 0, [])), promises, withdrawn)
+// Nobody lists anyone, and there are no openings.
+fn unranked_round() -> Round {
+  Round {
+    applicants: [1, 2].map(id => applicant_with(id, [])),
+    workshops: [10, 20].map(id => workshop_with(id, 0, [])),
+  }
 }
 
 test "a promise is valid even if it can't be kept, or its applicant has withdrawn" {
-  check_later_with([promise_of(1, 10), promise_of(2, 10)], [1])
+  promises = [promise_of(1, 10), promise_of(2, 10)]
+  expect Round { ..unranked_round(), promises, withdrawn: [1] }.refusal() is none
 }
 
 test "an applicant can't have two promises, even from different workshops" {
   promises = [promise_of(1, 10), promise_of(2, 10), promise_of(1, each(10, 20))]
-  expect check_later_with(promises, []) fails :promised_twice(1)
+  expect Round { ..unranked_round(), promises }.run() fails :promised_twice(1)
 }
 
 test "withdrawing doesn't excuse a mistake in a promise" {
-  expect check_later_with([promise_of(1, 30)], [1]) fails :unknown_promised_workshop(1, 30)
-}
-
-fn later_message_for(promises: [Promise], withdrawn: [Int]) -> Text {
-  check_later_with(promises, withdrawn) catch problem { return problem.text() }
-  panic("the round has no mistake")
+  round = Round { ..unranked_round(), promises: [promise_of(1, 30)], withdrawn: [1] }
+  expect round.run() fails :unknown_promised_workshop(1, 30)
 }
 
 test "each mistake in the promises and withdrawals is put into words" {
-  expect later_message_for([promise_of(9, 10)], [])
+  round = unranked_round()
+  expect Round { ..round, promises: [promise_of(9, 10)] }.refusal()
     == "workshop 10 is promised to applicant 9, who isn't in this round"
-  expect later_message_for([promise_of(1, 30)], [])
+  expect Round { ..round, promises: [promise_of(1, 30)] }.refusal()
     == "applicant 1 is promised workshop 30, which isn't in this round"
-  expect later_message_for([promise_of(1, 10), promise_of(1, 20)], [])
+  expect Round { ..round, promises: [promise_of(1, 10), promise_of(1, 20)] }.refusal()
     == "applicant 1 has two promises"
-  expect later_message_for([], [9]) == "applicant 9 has withdrawn, but isn't among the applicants"
-  expect later_message_for([], [1, 2, 1]) == "applicant 1 has withdrawn twice"
+  expect Round { ..round, withdrawn: [9] }.refusal()
+    == "applicant 9 has withdrawn, but isn't among the applicants"
+  expect Round { ..round, withdrawn: [1, 2, 1] }.refusal() == "applicant 1 has withdrawn twice"
 }

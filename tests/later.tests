@@ -1,41 +1,13 @@
 // Later rounds. The numbered cases are the owner's. With their seed, applicant 3 has a better
 // ticket than 1, and 1 than 2.
 
-import ../helpers { applicant_with, promise_of, signed_at, workshop_with }
-import ../outcome { ChangeKind, LaterOutcome, Reason }
-import ../placements { place, place_later }
-import ../rankings { Applicant, Problem, Promise, Workshop }
-
-data Round {
-  applicants: List<Applicant>,
-  workshops: List<Workshop>,
-  promises: List<Promise> = [],
-  withdrawn: List<Int> = [],
+import ../helpers {
+  Round, applicant_with, changes_in, misses_in, places_in, promise_of, signed_at, vacancies_in,
+  workshop_with,
 }
-
-fn Round.run(self) -> LaterOutcome fails Problem {
-  place_later(@applicants, @workshops, 2027, @promises, @withdrawn)
-}
-
-fn LaterOutcome.places(self) -> List<(Int, Int?)> {
-  @outcome.placements.map(placement => (placement.applicant, placement.workshop))
-}
-
-// Everyone's misses, each as an applicant, a workshop and a reason.
-fn LaterOutcome.misses(self) -> List<(Int, Int, Reason)> {
-  @outcome.placements.flat_map(placement => {
-    placement.misses.map(miss => (placement.applicant, miss.workshop, miss.reason))
-  })
-}
-
-fn LaterOutcome.vacancies(self) -> List<(Int, Int)> {
-  @outcome.vacancies.map(vacancy => (vacancy.workshop, vacancy.seats))
-}
-
-// Each change as an applicant, its kind, the promised workshop and the new one.
-fn LaterOutcome.letters(self) -> List<(Int, ChangeKind, Int?, Int?)> {
-  @changes.map(change => (change.applicant, change.kind, change.promised, change.workshop))
-}
+import ../outcome { Reason }
+import ../placements { place }
+import ../rankings { Promise }
 
 fn two_for_one_seat(tiers: [List<Int>], promised: Int) -> Round {
   Round {
@@ -47,18 +19,19 @@ fn two_for_one_seat(tiers: [List<Int>], promised: Int) -> Round {
 
 test "case 1: a late favorite" {
   favorite = two_for_one_seat([[2], [1]], promised: 1).run()
-  expect favorite.places() == [(1, 10), (2, none)]
-  expect favorite.misses() == [(2, 10, :promised)] and favorite.vacancies() == []
+  expect places_in(favorite.outcome) == [(1, 10), (2, none)]
+  expect misses_in(favorite.outcome) == [(2, 10, :promised)]
+    and vacancies_in(favorite.outcome) == []
   expect favorite.outcome.placements[1].misses[0].explanation
     == "This workshop is full, and had already promised a seat to someone else."
 
   second = two_for_one_seat([[1], [2]], promised: 1).run()
-  expect second.places() == [(1, 10), (2, none)]
-  expect second.misses() == [(2, 10, :outranked)] and second.vacancies() == []
+  expect places_in(second.outcome) == [(1, 10), (2, none)]
+  expect misses_in(second.outcome) == [(2, 10, :outranked)] and vacancies_in(second.outcome) == []
 
   tied = two_for_one_seat([[1, 2]], promised: 2).run()
-  expect tied.places() == [(1, none), (2, 10)]
-  expect tied.misses() == [(1, 10, :promised)] and tied.vacancies() == []
+  expect places_in(tied.outcome) == [(1, none), (2, 10)]
+  expect misses_in(tied.outcome) == [(1, 10, :promised)] and vacancies_in(tied.outcome) == []
   expect favorite.changes == [] and second.changes == [] and tied.changes == []
 }
 
@@ -77,9 +50,9 @@ fn chain() -> Round {
 
 test "case 2: a withdrawal frees a chain" {
   later = chain().run()
-  expect later.places() == [(2, 10), (3, 20)]
-  expect later.misses() == [] and later.vacancies() == []
-  expect later.letters()
+  expect places_in(later.outcome) == [(2, 10), (3, 20)]
+  expect misses_in(later.outcome) == [] and vacancies_in(later.outcome) == []
+  expect changes_in(later)
     == [(1, :gave_up, 10, none), (2, :moved_up, 20, 10), (3, :newly_placed, none, 20)]
 }
 
@@ -96,10 +69,10 @@ test "case 3: a workshop cuts a seat" {
   }
 
   later = round.run()
-  expect later.places() == [(1, 10), (2, none), (3, none), (4, 20)]
-  expect later.misses() == [(2, 10, :lost_draw), (2, 20, :promised), (3, 10, :promised)]
-  expect later.vacancies() == []
-  expect later.letters() == [(2, :displaced, 10, none)]
+  expect places_in(later.outcome) == [(1, 10), (2, none), (3, none), (4, 20)]
+  expect misses_in(later.outcome) == [(2, 10, :lost_draw), (2, 20, :promised), (3, 10, :promised)]
+  expect vacancies_in(later.outcome) == []
+  expect changes_in(later) == [(2, :displaced, 10, none)]
 }
 
 test "case 4: no move sideways" {
@@ -109,21 +82,21 @@ test "case 4: no move sideways" {
   }
 
   drawn = round.run()
-  expect drawn.places() == [(1, 10)]
-  expect drawn.misses() == [] and drawn.vacancies() == [(20, 1)]
-  expect drawn.letters() == [(1, :newly_placed, none, 10)]
+  expect places_in(drawn.outcome) == [(1, 10)]
+  expect misses_in(drawn.outcome) == [] and vacancies_in(drawn.outcome) == [(20, 1)]
+  expect changes_in(drawn) == [(1, :newly_placed, none, 10)]
 
   round.promises = [promise_of(1, 20)]
   kept = round.run()
-  expect kept.places() == [(1, 20)]
-  expect kept.misses() == [] and kept.vacancies() == [(10, 1)]
+  expect places_in(kept.outcome) == [(1, 20)]
+  expect misses_in(kept.outcome) == [] and vacancies_in(kept.outcome) == [(10, 1)]
   expect kept.changes == []
 
   round.workshops[1].openings = 0
   moved = round.run()
-  expect moved.places() == [(1, 10)]
-  expect moved.misses() == [] and moved.vacancies() == []
-  expect moved.letters() == [(1, :displaced, 20, 10)]
+  expect places_in(moved.outcome) == [(1, 10)]
+  expect misses_in(moved.outcome) == [] and vacancies_in(moved.outcome) == []
+  expect changes_in(moved) == [(1, :displaced, 20, 10)]
 }
 
 test "case 5: one side stops listing the other" {
@@ -134,16 +107,17 @@ test "case 5: one side stops listing the other" {
   }
 
   dropped = round.run()
-  expect dropped.places() == [(1, 20)]
-  expect dropped.misses() == [(1, 10, :not_listed)] and dropped.vacancies() == [(10, 1)]
-  expect dropped.letters() == [(1, :displaced, 10, 20)]
+  expect places_in(dropped.outcome) == [(1, 20)]
+  expect misses_in(dropped.outcome) == [(1, 10, :not_listed)]
+    and vacancies_in(dropped.outcome) == [(10, 1)]
+  expect changes_in(dropped) == [(1, :displaced, 10, 20)]
 
   round.applicants[0] = applicant_with(1, [[20]])
   round.workshops[0] = workshop_with(10, 1, [[1]])
   left = round.run()
-  expect left.places() == [(1, 20)]
-  expect left.misses() == [] and left.vacancies() == [(10, 1)]
-  expect left.letters() == [(1, :gave_up, 10, 20)]
+  expect places_in(left.outcome) == [(1, 20)]
+  expect misses_in(left.outcome) == [] and vacancies_in(left.outcome) == [(10, 1)]
+  expect changes_in(left) == [(1, :gave_up, 10, 20)]
 }
 
 test "case 6: a swap, and what stops it" {
@@ -154,16 +128,17 @@ test "case 6: a swap, and what stops it" {
   }
 
   swapped = round.run()
-  expect swapped.places() == [(1, 20), (2, 10)]
-  expect swapped.misses() == [] and swapped.vacancies() == []
-  expect swapped.letters() == [(1, :moved_up, 10, 20), (2, :moved_up, 20, 10)]
+  expect places_in(swapped.outcome) == [(1, 20), (2, 10)]
+  expect misses_in(swapped.outcome) == [] and vacancies_in(swapped.outcome) == []
+  expect changes_in(swapped) == [(1, :moved_up, 10, 20), (2, :moved_up, 20, 10)]
 
   round.applicants.push(applicant_with(3, [[10]]))
   round.workshops[0] = workshop_with(10, 1, [[1], [3], [2]])
   stopped = round.run()
-  expect stopped.places() == [(1, 10), (2, 20), (3, none)]
-  expect stopped.misses() == [(1, 20, :outranked), (2, 10, :outranked), (3, 10, :outranked)]
-  expect stopped.vacancies() == []
+  expect places_in(stopped.outcome) == [(1, 10), (2, 20), (3, none)]
+  expect misses_in(stopped.outcome)
+    == [(1, 20, :outranked), (2, 10, :outranked), (3, 10, :outranked)]
+  expect vacancies_in(stopped.outcome) == []
   expect stopped.changes == []
 }
 
@@ -193,9 +168,10 @@ test "case 8: nothing promised" {
   }
 
   later = round.run()
-  expect later.places() == [(1, 10), (2, 20)]
-  expect later.misses() == [(2, 10, :lost_draw)] and later.vacancies() == [(20, 1)]
-  expect later.letters() == [(1, :newly_placed, none, 10), (2, :newly_placed, none, 20)]
+  expect places_in(later.outcome) == [(1, 10), (2, 20)]
+  expect misses_in(later.outcome) == [(2, 10, :lost_draw)]
+    and vacancies_in(later.outcome) == [(20, 1)]
+  expect changes_in(later) == [(1, :newly_placed, none, 10), (2, :newly_placed, none, 20)]
   expect later.outcome == place(round.applicants, round.workshops, 2027)
 }
 
@@ -210,7 +186,7 @@ test "a promise beats a late favorite, but only at its own workshop" {
     promises: [promise_of(1, 10)],
   }
 
-  expect round.run().places() == [(1, 10), (2, none), (3, 20)]
+  expect places_in(round.run().outcome) == [(1, 10), (2, none), (3, 20)]
 }
 
 test "a promise is the reason before a lost draw, unless its holder is ranked higher" {
@@ -220,10 +196,10 @@ test "a promise is the reason before a lost draw, unless its holder is ranked hi
     promises: [promise_of(2, 10)],
   }
 
-  expect round.run().misses() == [(1, 10, :promised)]
+  expect misses_in(round.run().outcome) == [(1, 10, :promised)]
 
   round.workshops[0] = workshop_with(10, 2, [[2], [1, 3]])
-  expect round.run().misses() == [(1, 10, :lost_draw)]
+  expect misses_in(round.run().outcome) == [(1, 10, :lost_draw)]
 }
 
 test "a promise isn't blamed once its holder has moved up" {
@@ -238,14 +214,14 @@ test "a promise isn't blamed once its holder has moved up" {
   }
 
   later = round.run()
-  expect later.places() == [(1, none), (2, 20), (3, 10)]
-  expect later.misses() == [(1, 10, :outranked)]
+  expect places_in(later.outcome) == [(1, none), (2, 20), (3, 10)]
+  expect misses_in(later.outcome) == [(1, 10, :outranked)]
 }
 
 test "someone who withdraws with no promise gets no letter" {
   later = chain_with(withdrawn: [3]).run()
-  expect later.places() == [(2, 10)]
-  expect later.letters() == [(1, :gave_up, 10, none), (2, :moved_up, 20, 10)]
+  expect places_in(later.outcome) == [(2, 10)]
+  expect changes_in(later) == [(1, :gave_up, 10, none), (2, :moved_up, 20, 10)]
 }
 
 test "giving up comes before being displaced, when both sides stop listing each other" {
@@ -255,7 +231,7 @@ test "giving up comes before being displaced, when both sides stop listing each 
     promises: [promise_of(1, 10)],
   }
 
-  expect round.run().letters() == [(1, :gave_up, 10, none)]
+  expect changes_in(round.run()) == [(1, :gave_up, 10, none)]
 }
 
 test "a higher choice is a move up, even if the promise couldn't have been kept" {
@@ -265,7 +241,7 @@ test "a higher choice is a move up, even if the promise couldn't have been kept"
     promises: [promise_of(1, 10)],
   }
 
-  expect round.run().letters() == [(1, :moved_up, 10, 20)]
+  expect changes_in(round.run()) == [(1, :moved_up, 10, 20)]
 }
 
 // The first round's draw sends 3 to 30 first, which stops the swap. The promise then keeps 3 away.
@@ -283,10 +259,10 @@ test "people can move up even though nothing has changed" {
     ],
   }
 
-  expect round.run().places() == [(1, 30), (2, 20), (3, 10)]
+  expect places_in(round.run().outcome) == [(1, 30), (2, 20), (3, 10)]
 
   round.promises = [promise_of(1, 30), promise_of(2, 20), promise_of(3, 10)]
-  expect round.run().letters() == [(1, :moved_up, 30, 20), (2, :moved_up, 20, 30)]
+  expect changes_in(round.run()) == [(1, :moved_up, 30, 20), (2, :moved_up, 20, 30)]
 }
 
 fn signed_chain() -> Round {
@@ -295,9 +271,10 @@ fn signed_chain() -> Round {
 
 test "signed case 1: a better seat opens" {
   later = signed_chain().run()
-  expect later.places() == [(2, 20), (3, none)]
-  expect later.misses() == [(3, 20, :outranked)] and later.vacancies() == [(10, 1)]
-  expect later.letters() == [(1, :gave_up, 10, none)]
+  expect places_in(later.outcome) == [(2, 20), (3, none)]
+  expect misses_in(later.outcome) == [(3, 20, :outranked)]
+    and vacancies_in(later.outcome) == [(10, 1)]
+  expect changes_in(later) == [(1, :gave_up, 10, none)]
 }
 
 test "signed case 2: the seat goes to the next in line" {
@@ -305,9 +282,9 @@ test "signed case 2: the seat goes to the next in line" {
   round.applicants[2] = applicant_with(3, [[10], [20]])
   round.workshops[0] = workshop_with(10, 1, [[1], [2], [3]])
   later = round.run()
-  expect later.places() == [(2, 20), (3, 10)]
-  expect later.misses() == [] and later.vacancies() == []
-  expect later.letters() == [(1, :gave_up, 10, none), (3, :newly_placed, none, 10)]
+  expect places_in(later.outcome) == [(2, 20), (3, 10)]
+  expect misses_in(later.outcome) == [] and vacancies_in(later.outcome) == []
+  expect changes_in(later) == [(1, :gave_up, 10, none), (3, :newly_placed, none, 10)]
 }
 
 test "signed case 3: signed and unsigned side by side" {
@@ -318,15 +295,16 @@ test "signed case 3: signed and unsigned side by side" {
   }
 
   signed = round.run()
-  expect signed.places() == [(1, 20), (2, 10)]
-  expect signed.misses() == [] and signed.vacancies() == [(20, 1)]
-  expect signed.letters() == [(2, :moved_up, 20, 10)]
+  expect places_in(signed.outcome) == [(1, 20), (2, 10)]
+  expect misses_in(signed.outcome) == [] and vacancies_in(signed.outcome) == [(20, 1)]
+  expect changes_in(signed) == [(2, :moved_up, 20, 10)]
 
   round.promises[0] = promise_of(1, 20)
   unsigned = round.run()
-  expect unsigned.places() == [(1, 10), (2, 20)]
-  expect unsigned.misses() == [(2, 10, :outranked)] and unsigned.vacancies() == [(20, 1)]
-  expect unsigned.letters() == [(1, :moved_up, 20, 10)]
+  expect places_in(unsigned.outcome) == [(1, 10), (2, 20)]
+  expect misses_in(unsigned.outcome) == [(2, 10, :outranked)]
+    and vacancies_in(unsigned.outcome) == [(20, 1)]
+  expect changes_in(unsigned) == [(1, :moved_up, 20, 10)]
 }
 
 test "signed case 4: a swap needs both" {
@@ -337,8 +315,8 @@ test "signed case 4: a swap needs both" {
   }
 
   later = round.run()
-  expect later.places() == [(1, 10), (2, 20)]
-  expect later.misses() == [(2, 10, :outranked)] and later.vacancies() == []
+  expect places_in(later.outcome) == [(1, 10), (2, 20)]
+  expect misses_in(later.outcome) == [(2, 10, :outranked)] and vacancies_in(later.outcome) == []
   expect later.changes == []
 }
 
@@ -348,8 +326,8 @@ fn late_favorite_after_signing() -> Round {
 
 test "signed case 5: a late favorite" {
   later = late_favorite_after_signing().run()
-  expect later.places() == [(1, 10), (2, none)]
-  expect later.misses() == [(2, 10, :promised)] and later.vacancies() == []
+  expect places_in(later.outcome) == [(1, 10), (2, none)]
+  expect misses_in(later.outcome) == [(2, 10, :promised)] and vacancies_in(later.outcome) == []
   expect later.outcome.placements[1].misses[0].explanation
     == "This workshop is full, and had already promised a seat to someone else."
   expect later.changes == []
@@ -357,9 +335,9 @@ test "signed case 5: a late favorite" {
 
 test "signed case 6: signed, and then withdrew" {
   later = Round { ..late_favorite_after_signing(), withdrawn: [1] }.run()
-  expect later.places() == [(2, 10)]
-  expect later.misses() == [] and later.vacancies() == []
-  expect later.letters() == [(1, :gave_up, 10, none), (2, :newly_placed, none, 10)]
+  expect places_in(later.outcome) == [(2, 10)]
+  expect misses_in(later.outcome) == [] and vacancies_in(later.outcome) == []
+  expect changes_in(later) == [(1, :gave_up, 10, none), (2, :newly_placed, none, 10)]
 }
 
 test "signed case 7: mistakes" {
@@ -384,15 +362,17 @@ test "a signed place that can't be kept leaves its holder unplaced, with a lette
   }
 
   closed = round.run()
-  expect closed.places() == [(1, none)]
-  expect closed.misses() == [(1, 10, :no_openings)] and closed.vacancies() == [(20, 1)]
-  expect closed.letters() == [(1, :displaced, 10, none)]
+  expect places_in(closed.outcome) == [(1, none)]
+  expect misses_in(closed.outcome) == [(1, 10, :no_openings)]
+    and vacancies_in(closed.outcome) == [(20, 1)]
+  expect changes_in(closed) == [(1, :displaced, 10, none)]
 
   round.workshops[0] = workshop_with(10, 1, [])
   dropped = round.run()
-  expect dropped.places() == [(1, none)]
-  expect dropped.misses() == [(1, 10, :not_listed)] and dropped.vacancies() == [(10, 1), (20, 1)]
-  expect dropped.letters() == [(1, :displaced, 10, none)]
+  expect places_in(dropped.outcome) == [(1, none)]
+  expect misses_in(dropped.outcome) == [(1, 10, :not_listed)]
+    and vacancies_in(dropped.outcome) == [(10, 1), (20, 1)]
+  expect changes_in(dropped) == [(1, :displaced, 10, none)]
 
   round.applicants[0] = applicant_with(1, [[20]])
   round.workshops[0] = workshop_with(10, 1, [[1]])
@@ -406,9 +386,9 @@ test "a workshop with too many promises goes by its ranking and the draw, whoeve
   round.promises[0].signed = each(false, true)
   round.promises.push(signed_at(2, 10))
   later = round.run()
-  expect later.places() == [(1, 10), (2, none)]
-  expect later.misses() == [(2, 10, reason)] and later.vacancies() == []
-  expect later.letters() == [(2, :displaced, 10, none)]
+  expect places_in(later.outcome) == [(1, 10), (2, none)]
+  expect misses_in(later.outcome) == [(2, 10, reason)] and vacancies_in(later.outcome) == []
+  expect changes_in(later) == [(2, :displaced, 10, none)]
 }
 
 // 1 has signed at 10, but their ranking leaves it out.
@@ -420,11 +400,6 @@ fn slip_in_a_ranking() -> Round {
   }
 }
 
-fn Round.refusal(self) -> Text? {
-  _ = @run() catch problem { return problem.text() }
-  none
-}
-
 test "a round is refused if someone has signed at a workshop that they don't list" {
   var round = slip_in_a_ranking()
   if each(false, true) { round.applicants[0].ranking.clear() }
@@ -434,22 +409,22 @@ test "a round is refused if someone has signed at a workshop that they don't lis
 
 test "unmarking the promise mends that round" {
   later = Round { ..slip_in_a_ranking(), promises: [promise_of(1, 10)] }.run()
-  expect later.letters() == [(1, :gave_up, 10, 20), (2, :newly_placed, none, 10)]
+  expect changes_in(later) == [(1, :gave_up, 10, 20), (2, :newly_placed, none, 10)]
 }
 
 test "so does withdrawing, with the promise still marked" {
   later = Round { ..slip_in_a_ranking(), withdrawn: [1] }.run()
-  expect later.letters() == [(1, :gave_up, 10, none), (2, :newly_placed, none, 10)]
-  expect later.vacancies() == [(20, 1)]
+  expect changes_in(later) == [(1, :gave_up, 10, none), (2, :newly_placed, none, 10)]
+  expect vacancies_in(later.outcome) == [(20, 1)]
 }
 
 test "so does listing the workshop, even last" {
   var round = slip_in_a_ranking()
   round.applicants[0] = applicant_with(1, [[20], [10]])
   later = round.run()
-  expect later.places() == [(1, 10), (2, 20)]
-  expect later.misses() == [(2, 10, :promised)]
-  expect later.letters() == [(2, :newly_placed, none, 20)]
+  expect places_in(later.outcome) == [(1, 10), (2, 20)]
+  expect misses_in(later.outcome) == [(2, 10, :promised)]
+  expect changes_in(later) == [(2, :newly_placed, none, 20)]
 }
 
 test "any other mistake is reported before a slip in a signer's ranking" {
@@ -475,8 +450,9 @@ test "a workshop that drops a signer displaces them, and the round isn't refused
   }
 
   later = round.run()
-  expect later.misses() == [(1, 10, :not_listed)] and later.vacancies() == [(20, 1)]
-  expect later.letters() == [(1, :displaced, 10, none), (2, :newly_placed, none, 10)]
+  expect misses_in(later.outcome) == [(1, 10, :not_listed)]
+    and vacancies_in(later.outcome) == [(20, 1)]
+  expect changes_in(later) == [(1, :displaced, 10, none), (2, :newly_placed, none, 10)]
 }
 
 test "a new round keeps a place that a letter gave, where a rerun would take it back" {
@@ -490,16 +466,16 @@ test "a new round keeps a place that a letter gave, where a rerun would take it 
     promises: [signed_at(1, 10), promise_of(2, 10)],
   }
 
-  expect round.run().letters() == [(1, :displaced, 10, none), (3, :newly_placed, none, 20)]
+  expect changes_in(round.run()) == [(1, :displaced, 10, none), (3, :newly_placed, none, 20)]
 
   next = Round { ..round, promises: [promise_of(2, 10), promise_of(3, 20)] }.run()
-  expect next.places() == [(1, none), (2, 10), (3, 20)]
-  expect next.misses() == [(1, 10, :outranked), (1, 20, :promised)]
+  expect places_in(next.outcome) == [(1, none), (2, 10), (3, 20)]
+  expect misses_in(next.outcome) == [(1, 10, :outranked), (1, 20, :promised)]
   expect next.changes == []
 
   rerun = Round { ..round, promises: [promise_of(1, 10), promise_of(2, 10)] }.run()
-  expect rerun.places() == [(1, 20), (2, 10), (3, none)]
-  expect rerun.letters() == [(1, :displaced, 10, 20)]
+  expect places_in(rerun.outcome) == [(1, 20), (2, 10), (3, none)]
+  expect changes_in(rerun) == [(1, :displaced, 10, 20)]
 }
 
 test "a workshop closes by having no openings, and can't be taken out from under a promise" {
@@ -510,8 +486,8 @@ test "a workshop closes by having no openings, and can't be taken out from under
   }
 
   closed = round.run()
-  expect closed.misses() == [(1, 10, :no_openings)]
-  expect closed.letters() == [(1, :displaced, 10, none)]
+  expect misses_in(closed.outcome) == [(1, 10, :no_openings)]
+  expect changes_in(closed) == [(1, :displaced, 10, none)]
 
   round.workshops.clear()
   round.applicants[0].ranking.clear()
@@ -520,5 +496,5 @@ test "a workshop closes by having no openings, and can't be taken out from under
   // README.md warns that deleting the promise hides the loss.
   round.promises.clear()
   hidden = round.run()
-  expect hidden.places() == [(1, none)] and hidden.changes == []
+  expect places_in(hidden.outcome) == [(1, none)] and hidden.changes == []
 }
