@@ -181,7 +181,7 @@ fn Round.expect_best(self, placed: [Int?]) -> Int {
   stable.size
 }
 
-test "each applicant gets the best place that any stable assignment gives them" {
+test "a first round gives each applicant the best place that any stable assignment does" {
   var rounds_with_a_choice = 0
   for seed in 0..3000 {
     round = made_up_round(u64(seed))
@@ -194,7 +194,7 @@ test "each applicant gets the best place that any stable assignment gives them" 
   expect rounds_with_a_choice >= 50
 }
 
-test "so does each applicant in a later round" {
+test "a later round gives each applicant the best place that any stable assignment does" {
   var rounds_with_a_choice = 0
   for seed in 0..3000 {
     round = made_up_later_round(u64(seed))
@@ -204,7 +204,7 @@ test "so does each applicant in a later round" {
   expect rounds_with_a_choice >= 50
 }
 
-test "so does each applicant when some have signed" {
+test "a round with signers gives each applicant the best place that any stable assignment does" {
   var rounds_that_differ = 0
   for seed in 0..3000 {
     round = made_up_signed_round(u64(seed))
