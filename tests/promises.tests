@@ -120,6 +120,29 @@ test "people can move up even though nothing has changed" {
   expect changes_in(round.run()) == [(1, :moved_up, 30, 20), (2, :moved_up, 20, 30)]
 }
 
+test "a workshop's openings include the seats that it has promised" {
+  var round = Round {
+    applicants: [1, 2, 3].map(id => applicant_with(id, [[10]])),
+    workshops: [workshop_with(10, 2, [[3], [1], [2]])],
+    promises: [promise_of(1, 10), promise_of(2, 10)],
+  }
+
+  full = round.run()
+  expect places_in(full.outcome) == [(1, 10), (2, 10), (3, none)]
+  expect misses_in(full.outcome) == [(3, 10, :promised)] and vacancies_in(full.outcome) == []
+  expect full.changes == []
+
+  round.workshops[0].openings = 3
+  grown = round.run()
+  expect changes_in(grown) == [(3, :newly_placed, none, 10)] and vacancies_in(grown.outcome) == []
+
+  round.workshops[0].openings = 1
+  cut = round.run()
+  expect places_in(cut.outcome) == [(1, 10), (2, none), (3, none)]
+  expect misses_in(cut.outcome) == [(2, 10, :outranked), (3, 10, :promised)]
+  expect changes_in(cut) == [(2, :displaced, 10, none)] and vacancies_in(cut.outcome) == []
+}
+
 test "a workshop that cuts a seat displaces someone, who can't take a seat promised elsewhere" {
   round = Round {
     applicants: [
@@ -242,6 +265,27 @@ test "someone who withdraws with no promise isn't among the changes" {
   later = chain_with(withdrawn: [3]).run()
   expect places_in(later.outcome) == [(2, 10)]
   expect changes_in(later) == [(1, :gave_up, 10, none), (2, :moved_up, 20, 10)]
+}
+
+test "if everyone withdraws, there are no placements and the seat is vacant" {
+  later = Round { ..two_for_one_seat([[1], [2]], promised: 1), withdrawn: [1, 2] }.run()
+  expect places_in(later.outcome) == [] and vacancies_in(later.outcome) == [(10, 1)]
+  expect changes_in(later) == [(1, :gave_up, 10, none)]
+}
+
+test "someone who comes back after withdrawing can't take back a seat that's now promised" {
+  round = Round {
+    applicants: [applicant_with(1, [[10], [20]]), applicant_with(2, [[10]])],
+    workshops: [workshop_with(10, 1, [[1], [2]]), workshop_with(20, 1, [[1]])],
+  }
+
+  away = Round { ..round, promises: [promise_of(1, 10)], withdrawn: [1] }.run()
+  expect changes_in(away) == [(1, :gave_up, 10, none), (2, :newly_placed, none, 10)]
+
+  back = Round { ..round, promises: [promise_of(2, 10)] }.run()
+  expect places_in(back.outcome) == [(1, 20), (2, 10)]
+  expect misses_in(back.outcome) == [(1, 10, :promised)]
+  expect changes_in(back) == [(1, :newly_placed, none, 20)]
 }
 
 test "a new round keeps a place that a letter gave, where a rerun would take it back" {

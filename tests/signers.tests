@@ -45,6 +45,28 @@ test "of two who are promised one workshop, only someone unsigned moves up" {
   expect changes_in(unsigned) == [(1, :moved_up, 20, 10)]
 }
 
+test "a workshop that joins late draws away someone with a promise, but not a signer" {
+  round = Round {
+    applicants: [
+      applicant_with(1, [[30], [10]]),
+      applicant_with(2, [[30], [20]]),
+      applicant_with(3, [[10], [20]]),
+    ],
+    workshops: [
+      workshop_with(10, 1, [[1], [3]]),
+      workshop_with(20, 1, [[2], [3]]),
+      workshop_with(30, 2, [[1], [2]]),
+    ],
+    promises: [signed_at(1, 10), promise_of(2, 20)],
+  }
+
+  later = round.run()
+  expect places_in(later.outcome) == [(1, 10), (2, 30), (3, 20)]
+  expect misses_in(later.outcome) == [(3, 10, :outranked)]
+  expect vacancies_in(later.outcome) == [(30, 1)]
+  expect changes_in(later) == [(2, :moved_up, 20, 30), (3, :newly_placed, none, 20)]
+}
+
 test "two people don't swap places if one of them has signed" {
   round = Round {
     applicants: [applicant_with(1, [[20], [10]]), applicant_with(2, [[10], [20]])],
