@@ -2,7 +2,6 @@
 
 import ./outcome { Change, ChangeKind, Placement }
 import ./rankings { Applicant, Choice, Promise }
-import ./round
 import ./rules
 
 // Takes all of the applicants in order of ID, whether or not they have withdrawn.
@@ -23,13 +22,13 @@ pub fn changes_of(
   claim never panics
 
   gone = Set.of(withdrawn)
-  promised_to = round.promises_by_applicant(promises)
+  promise_of = rankings.promises_by_applicant(promises)
   places = Map.of(placements, placement => (placement.applicant, placement.workshop))
   var changes = List<Change>()
   for at, applicant in applicants {
     invariant rules.lists_changes(applicants[..at], promises, withdrawn, placements, changes)
 
-    promised = promised_to.get(applicant.id)
+    promised = promise_of.get(applicant.id)?.workshop
     workshop = places.get(applicant.id) else none
     prove workshop == rules.place_of(placements, applicant.id)
     if workshop == promised { continue }

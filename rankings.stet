@@ -284,7 +284,7 @@ fn check_signers(applicants: [Applicant], promises: [Promise], withdrawn: [Int])
   claim never panics
 
   gone = Set.of(withdrawn)
-  promise_of = Map.of(promises, promise => (promise.applicant, promise))
+  promise_of = promises_by_applicant(promises)
   for applicant in applicants {
     promise = promise_of.get(applicant.id) else continue
     if promise.signed
@@ -305,6 +305,16 @@ pub fn workshops_by_id(workshops: [Workshop]) -> List<Workshop> {
   claim is_permutation(workshops, result)
 
   workshops.sorted_by(workshop => workshop.id)
+}
+
+// Finds an applicant's promise without a search.
+pub fn promises_by_applicant(promises: [Promise]) -> Map<Int, Promise> {
+  proved require promises.all_distinct(promise => promise.applicant)
+  claim every id: Int {
+    result.get(id) == promises.first_where(promise => promise.applicant == id)
+  }
+
+  Map.of(promises, promise => (promise.applicant, promise))
 }
 
 type Flaw = unknown(Int) | twice(Int)

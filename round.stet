@@ -39,7 +39,7 @@ pub fn decide(
   claim never panics
 
   directory = Directory.of(workshops)
-  promised = promises_by_applicant(promises)
+  promise_of = rankings.promises_by_applicant(promises)
   var proposals = List<List<Proposal>>()
   for at, applicant in applicants {
     invariant proposals.size == at
@@ -53,7 +53,8 @@ pub fn decide(
       )
     }
 
-    proposals.push(proposals_of(applicant, promised.get(applicant.id), workshops, directory, seed))
+    promised = promise_of.get(applicant.id)?.workshop
+    proposals.push(proposals_of(applicant, promised, workshops, directory, seed))
   }
 
   matched = deferred_acceptance(proposals, workshops.map(workshop => workshop.openings))
@@ -75,15 +76,8 @@ pub fn decide(
     }
 
     workshop = matched.workshop_of[at].map(position => workshops[position].id)
-    misses = misses_of(
-      applicant,
-      promised.get(applicant.id),
-      workshop,
-      workshops,
-      directory,
-      matched,
-      worst_promised,
-    )
+    promised = promise_of.get(applicant.id)?.workshop
+    misses = misses_of(applicant, promised, workshop, workshops, directory, matched, worst_promised)
     placements.push(Placement { applicant: applicant.id, workshop, misses })
   }
 
@@ -117,13 +111,6 @@ fn ranks_by_id(ranking: [Choice]) -> Map<Int, Int> {
   claim every id: Int { result.get(id) == rank_in(ranking, id) }
 
   Map.of(ranking, choice => (choice.id, choice.rank))
-}
-
-pub fn promises_by_applicant(promises: [Promise]) -> Map<Int, Int> {
-  proved require promises.all_distinct(promise => promise.applicant)
-  claim every id: Int { result.get(id) == promised_to(promises, id) }
-
-  Map.of(promises, promise => (promise.applicant, promise.workshop))
 }
 
 fn Directory.position_of(self, workshop: Int) -> Size {

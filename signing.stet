@@ -9,7 +9,7 @@ pub fn drop_other_choices(edit applicants: List<Applicant>, promises: [Promise])
   claim applicants == (old applicants).map(applicant => rules.after_signing(applicant, promises))
   claim never panics
 
-  promise_of = Map.of(promises, promise => (promise.applicant, promise))
+  promise_of = rankings.promises_by_applicant(promises)
   for edit applicant in applicants {
     if promise_of.get(applicant.id) is some(promise) and promise.signed {
       applicant.ranking.retain(choice => choice.id == promise.workshop)
