@@ -404,7 +404,7 @@ proof fn reason_is_true(
     rules.lacks_promise(promises, applicant, workshop.id),
     seats,
   )
-  claim rules.is_true(reason, applicant, workshop, placements, promises, seed)
+  claim rules.is_first_true_reason(reason, applicant, workshop, placements, promises, seed)
 }
 
 proof fn explains_every_miss(run: Run) {
@@ -428,7 +428,7 @@ proof fn explains_every_miss(run: Run) {
     every miss in placement.misses {
       every position, workshop in run.workshops {
         if workshop.id == miss.workshop {
-          rules.is_true(
+          rules.is_first_true_reason(
             miss.reason, placement.applicant, workshop, run.placements, run.promises, run.seed,
           )
         }

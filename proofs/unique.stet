@@ -83,8 +83,8 @@ proof fn reason_agrees(
   seed: u64,
 ) {
   require have_same_places(ones, others)
-  require is_true(one, applicant, workshop, ones, promises, seed),
-    is_true(other, applicant, workshop, others, promises, seed)
+  require is_first_true_reason(one, applicant, workshop, ones, promises, seed),
+    is_first_true_reason(other, applicant, workshop, others, promises, seed)
   claim one == other
 }
 
