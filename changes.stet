@@ -11,6 +11,9 @@ pub fn changes_of(
   withdrawn: [Int],
   placements: [Placement],
 ) -> List<Change> {
+  // The changes don't depend on the workshops.
+  spec given = rules.Listing { applicants, workshops: [], promises }
+
   proved require promises.all_distinct(promise => promise.applicant)
   proved require placements.all_distinct(placement => placement.applicant)
   proved require applicants.strictly_sorted((a, b) => a.id < b.id)
@@ -18,7 +21,7 @@ pub fn changes_of(
     applicant.ranking.all_distinct(choice => choice.id)
   }
 
-  claim rules.lists_changes(applicants, promises, withdrawn, placements, result)
+  claim rules.lists_changes(given, withdrawn, placements, result)
   claim never panics
 
   gone = Set.of(withdrawn)
@@ -26,7 +29,12 @@ pub fn changes_of(
   places = Map.of(placements, placement => (placement.applicant, placement.workshop))
   var changes = List<Change>()
   for at, applicant in applicants {
-    invariant rules.lists_changes(applicants[..at], promises, withdrawn, placements, changes)
+    invariant rules.lists_changes(
+      rules.Listing { ..given, applicants: applicants[..at] },
+      withdrawn,
+      placements,
+      changes,
+    )
 
     promised = promise_of.get(applicant.id)?.workshop
     workshop = places.get(applicant.id) else none

@@ -14,32 +14,26 @@ import ./signing
 // For a fair draw, choose the seed at random once the IDs and rankings are final, and save it.
 export fn place(applicants: [Applicant], workshops: [Workshop], seed: u64) -> Outcome
     fails Problem {
+  spec given = rules.Listing { applicants, workshops, promises: [] }
+
   claim succeeds == rankings.is_valid(applicants, workshops)
   claim if fails Problem(problem) { rankings.has_mistake(applicants, workshops, problem) }
+  claim if succeeds { rules.is_stable(given, result.placements) }
+
+  claim if succeeds { rules.is_stable_after_draw(given, result.placements, seed) }
+
+  claim if succeeds { rules.is_best_for_applicants(given, result.placements, seed) }
+
+  claim if succeeds { rules.covers_everyone(given, result.placements) }
+  claim if succeeds { rules.is_mutual(given, result.placements) }
+  claim if succeeds { rules.is_within_openings(given, result.placements) }
   claim if succeeds {
-    rules.is_stable(applicants, workshops, result.placements, [])
+    rules.reports_vacancies(given, result.placements, result.vacancies)
   }
 
-  claim if succeeds {
-    rules.is_stable_after_draw(applicants, workshops, result.placements, [], seed)
-  }
-
-  claim if succeeds {
-    rules.is_best_for_applicants(applicants, workshops, result.placements, [], seed)
-  }
-
-  claim if succeeds { rules.covers_everyone(applicants, result.placements) }
-  claim if succeeds { rules.is_mutual(applicants, workshops, result.placements) }
-  claim if succeeds { rules.is_within_openings(workshops, result.placements) }
-  claim if succeeds {
-    rules.reports_vacancies(workshops, result.placements, result.vacancies)
-  }
-
-  claim if succeeds { rules.explains_higher_choices(applicants, result.placements) }
-  claim if succeeds { rules.lists_misses_in_order(applicants, result.placements) }
-  claim if succeeds {
-    rules.gives_true_reasons(workshops, result.placements, [], seed)
-  }
+  claim if succeeds { rules.explains_higher_choices(given, result.placements) }
+  claim if succeeds { rules.lists_misses_in_order(given, result.placements) }
+  claim if succeeds { rules.gives_true_reasons(given, result.placements, seed) }
 
   claim terminates
   claim never panics
@@ -57,7 +51,6 @@ export fn place(applicants: [Applicant], workshops: [Workshop], seed: u64) -> Ou
     promises: [],
   }
 
-  spec given = rules.Listing { applicants, workshops, promises: [] }
   proof rules.stays_best_in_any_order(sorted, given, decided.placements, seed)
   decided
 }
@@ -75,6 +68,7 @@ export fn place_later(
   promises: [Promise],
   withdrawn: [Int],
 ) -> LaterOutcome fails Problem {
+  spec whole = rules.Listing { applicants, workshops, promises }
   spec remaining = rules.not_withdrawn(applicants, withdrawn)
   spec given = rules.Listing { applicants: remaining, workshops, promises }
   spec wanted = given.after_signing()
@@ -84,26 +78,24 @@ export fn place_later(
     rankings.has_later_mistake(applicants, workshops, promises, withdrawn, problem)
   }
 
-  claim if succeeds {
-    rules.is_stable(wanted.applicants, workshops, result.outcome.placements, promises)
-  }
+  claim if succeeds { rules.is_stable(wanted, result.outcome.placements) }
 
   claim if succeeds { rules.keeps_every_rule(wanted, result.outcome, seed) }
   claim if succeeds { rules.keeps_promises(given, result.outcome.placements) }
   claim if succeeds {
-    rules.moves_nobody_who_signed(promises, result.outcome.placements)
+    rules.moves_nobody_who_signed(whole, result.outcome.placements)
   }
 
   claim if succeeds {
-    rules.lists_changes(applicants, promises, withdrawn, result.outcome.placements, result.changes)
+    rules.lists_changes(whole, withdrawn, result.outcome.placements, result.changes)
   }
 
   claim if succeeds {
-    rules.signers_give_up_only_by_withdrawing(promises, withdrawn, result.changes)
+    rules.signers_give_up_only_by_withdrawing(whole, withdrawn, result.changes)
   }
 
   claim if succeeds {
-    rules.tells_unplaced_signers_why(promises, result.outcome.placements)
+    rules.tells_unplaced_signers_why(whole, result.outcome.placements)
   }
 
   claim terminates
@@ -136,7 +128,6 @@ export fn place_later(
   proof rules.stability_keeps_promises(wanted, decided.placements, seed)
   proof rules.signing_keeps_promises(given, decided.placements)
   proof rules.signing_stops_moves(given, decided.placements)
-  spec whole = rules.Listing { applicants, workshops, promises }
   proof rules.signing_leaves_a_reason(whole, withdrawn, decided.placements)
   changed = changes_of(everyone, promises, withdrawn, decided.placements)
   LaterOutcome { outcome: decided, changes: changed }

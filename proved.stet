@@ -99,12 +99,11 @@ pub proof fn later_rules_allow_only_one_outcome(
   withdrawn: [Int],
   other: LaterOutcome,
 ) {
+  spec whole = Listing { applicants, workshops, promises }
   spec round = Listing { applicants: not_withdrawn(applicants, withdrawn), workshops, promises }
 
   require keeps_every_rule(round.after_signing(), other.outcome, seed)
-  require rules.lists_changes(
-    applicants, promises, withdrawn, other.outcome.placements, other.changes,
-  )
+  require rules.lists_changes(whole, withdrawn, other.outcome.placements, other.changes)
 
   claim if place_later(applicants, workshops, seed, promises, withdrawn) returns one {
     one == other
@@ -113,9 +112,7 @@ pub proof fn later_rules_allow_only_one_outcome(
   if place_later(applicants, workshops, seed, promises, withdrawn) returns one {
     rules.signing_stays_decidable(round)
     rules.outcomes_agree(round.after_signing(), one.outcome, other.outcome, seed)
-    rules.changes_agree(
-      applicants, promises, withdrawn, one.outcome.placements, one.changes, other.changes,
-    )
+    rules.changes_agree(whole, withdrawn, one.outcome.placements, one.changes, other.changes)
   }
 }
 
@@ -147,14 +144,14 @@ pub proof fn whoever_signed_stays(
 
   if place_later(applicants, workshops, seed, promises, withdrawn) returns later {
     placed = later.outcome.placements
-    wanted = Listing { applicants: remaining, workshops, promises }.after_signing().applicants
+    wanted = Listing { applicants: remaining, workshops, promises }.after_signing()
     prove promises.has(promise) and rules.still_stands(promise, remaining, workshop)
-    prove any applicant in wanted { applicant.id == promise.applicant }
+    prove any applicant in wanted.applicants { applicant.id == promise.applicant }
     prove every placement in placed {
       if placement.applicant == promise.applicant { placement.workshop == promise.workshop }
     }
 
-    rules.staying_leaves_no_misses(wanted, promises, promise, placed)
+    rules.staying_leaves_no_misses(wanted, promise, placed)
   }
 }
 
@@ -172,7 +169,7 @@ pub proof fn nothing_signed_leaves_every_choice(
 
   claim if place_later(applicants, workshops, seed, promises, withdrawn) returns later {
     keeps_every_rule(round, later.outcome, seed)
-      and rules.is_stable(round.applicants, workshops, later.outcome.placements, promises)
+      and rules.is_stable(round, later.outcome.placements)
   }
 
   rules.unsigned_rankings_stay_whole(round)

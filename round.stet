@@ -16,6 +16,8 @@ pub fn decide(
   promises: [Promise],
   seed: u64,
 ) -> Outcome {
+  spec given = rules.Listing { applicants, workshops, promises }
+
   proved require rankings.can_be_decided(applicants, workshops)
   proved require promises.all_distinct(promise => promise.applicant)
   proved require every j in 0..applicants.size {
@@ -26,16 +28,16 @@ pub fn decide(
     every i in 0..j { workshops[i].id <= workshops[j].id }
   }
 
-  claim rules.covers_everyone(applicants, result.placements)
-  claim rules.is_mutual(applicants, workshops, result.placements)
-  claim rules.is_within_openings(workshops, result.placements)
-  claim rules.is_stable(applicants, workshops, result.placements, promises)
-  claim rules.is_stable_after_draw(applicants, workshops, result.placements, promises, seed)
-  claim rules.is_best_for_applicants(applicants, workshops, result.placements, promises, seed)
-  claim rules.reports_vacancies(workshops, result.placements, result.vacancies)
-  claim rules.explains_higher_choices(applicants, result.placements)
-  claim rules.lists_misses_in_order(applicants, result.placements)
-  claim rules.gives_true_reasons(workshops, result.placements, promises, seed)
+  claim rules.covers_everyone(given, result.placements)
+  claim rules.is_mutual(given, result.placements)
+  claim rules.is_within_openings(given, result.placements)
+  claim rules.is_stable(given, result.placements)
+  claim rules.is_stable_after_draw(given, result.placements, seed)
+  claim rules.is_best_for_applicants(given, result.placements, seed)
+  claim rules.reports_vacancies(given, result.placements, result.vacancies)
+  claim rules.explains_higher_choices(given, result.placements)
+  claim rules.lists_misses_in_order(given, result.placements)
+  claim rules.gives_true_reasons(given, result.placements, seed)
   claim never panics
 
   directory = Directory.of(workshops)

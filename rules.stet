@@ -62,18 +62,13 @@ pub spec fn place_of(placements: [Placement], id: Int) -> Int? {
 // ---- 2. The main rule: the placements are stable ----
 
 // No applicant would rather be at a workshop that would gladly take them.
-pub spec fn is_stable(
-  applicants: [Applicant],
-  workshops: [Workshop],
-  placements: [Placement],
-  promises: [Promise],
-) -> Bool {
-  every applicant in applicants {
+pub spec fn is_stable(round: Listing, placements: [Placement]) -> Bool {
+  every applicant in round.applicants {
     every placement in placements {
-      every workshop in workshops {
+      every workshop in round.workshops {
         if placement.applicant == applicant.id
             and prefers(applicant.ranking, workshop.id, placement.workshop) {
-          not would_take(workshop, applicant.id, placements, promises)
+          not would_take(workshop, applicant.id, placements, round.promises)
         }
       }
     }
@@ -104,9 +99,9 @@ pub spec fn takes_before(workshop: Workshop, id: Int, other: Int, promises: [Pro
 // ---- 3. Places and seats ----
 
 // There's exactly one placement for each applicant, in order of ID.
-pub spec fn covers_everyone(applicants: [Applicant], placements: [Placement]) -> Bool {
-  placements.size == applicants.size
-    and (every applicant in applicants {
+pub spec fn covers_everyone(round: Listing, placements: [Placement]) -> Bool {
+  placements.size == round.applicants.size
+    and (every applicant in round.applicants {
       any placement in placements { placement.applicant == applicant.id }
     })
     and every j in 0..placements.size {
@@ -115,17 +110,13 @@ pub spec fn covers_everyone(applicants: [Applicant], placements: [Placement]) ->
 }
 
 // Nobody is placed unless both sides listed each other.
-pub spec fn is_mutual(
-  applicants: [Applicant],
-  workshops: [Workshop],
-  placements: [Placement],
-) -> Bool {
+pub spec fn is_mutual(round: Listing, placements: [Placement]) -> Bool {
   every placement in placements {
     if placement.workshop is some(got) {
-      (any applicant in applicants {
+      (any applicant in round.applicants {
         applicant.id == placement.applicant and rank_in(applicant.ranking, got) is not none
       })
-        and any workshop in workshops {
+        and any workshop in round.workshops {
           workshop.id == got and rank_in(workshop.ranking, placement.applicant) is not none
         }
     }
@@ -133,22 +124,22 @@ pub spec fn is_mutual(
 }
 
 // No workshop gets more apprentices than it asked for.
-pub spec fn is_within_openings(workshops: [Workshop], placements: [Placement]) -> Bool {
-  every workshop in workshops { seats_taken(workshop.id, placements) <= workshop.openings }
+pub spec fn is_within_openings(round: Listing, placements: [Placement]) -> Bool {
+  every workshop in round.workshops { seats_taken(workshop.id, placements) <= workshop.openings }
 }
 
 // Each workshop with seats left is listed once, in order of ID, with the right number.
 pub spec fn reports_vacancies(
-  workshops: [Workshop],
+  round: Listing,
   placements: [Placement],
   vacancies: [Vacancy],
 ) -> Bool {
-  (every workshop in workshops {
+  (every workshop in round.workshops {
     seats_taken(workshop.id, placements) == workshop.openings
       or any vacancy in vacancies { vacancy.workshop == workshop.id }
   })
     and (every vacancy in vacancies {
-      vacancy.seats > 0 and any workshop in workshops {
+      vacancy.seats > 0 and any workshop in round.workshops {
         workshop.id == vacancy.workshop
           and seats_taken(workshop.id, placements) + vacancy.seats == workshop.openings
       }
@@ -162,25 +153,19 @@ pub spec fn reports_vacancies(
 
 // The draw settles both sides' ties: the placements are stable even if winning it counts as being
 // preferred.
-pub spec fn is_stable_after_draw(
-  applicants: [Applicant],
-  workshops: [Workshop],
-  placements: [Placement],
-  promises: [Promise],
-  seed: u64,
-) -> Bool {
-  every applicant in applicants {
+pub spec fn is_stable_after_draw(round: Listing, placements: [Placement], seed: u64) -> Bool {
+  every applicant in round.applicants {
     every placement in placements {
-      every workshop in workshops {
+      every workshop in round.workshops {
         if placement.applicant == applicant.id
             and applicant_prefers(
               applicant,
               workshop.id,
               placement.workshop,
-              promised_to(promises, applicant.id),
+              promised_to(round.promises, applicant.id),
               seed,
             ) {
-          not would_take_after_draw(workshop, applicant.id, placements, promises, seed)
+          not would_take_after_draw(workshop, applicant.id, placements, round.promises, seed)
         }
       }
     }
@@ -246,45 +231,32 @@ pub spec fn workshop_prefers(
 pub spec data Alternative { placements: [Placement] }
 
 // Each applicant gets the best place that any stable placements give them, once ties are broken.
-pub spec fn is_best_for_applicants(
-  applicants: [Applicant],
-  workshops: [Workshop],
-  placements: [Placement],
-  promises: [Promise],
-  seed: u64,
-) -> Bool {
+pub spec fn is_best_for_applicants(round: Listing, placements: [Placement], seed: u64) -> Bool {
   opaque
 
   every other: Alternative {
-    if is_allowed(applicants, workshops, other.placements, promises, seed) {
-      is_no_better(applicants, other.placements, placements, promises, seed)
+    if is_allowed(round, other.placements, seed) {
+      is_no_better(round, other.placements, placements, seed)
     }
   }
 }
 
 // The round could end with these placements, if it didn't matter which side proposes.
-pub spec fn is_allowed(
-  applicants: [Applicant],
-  workshops: [Workshop],
-  placements: [Placement],
-  promises: [Promise],
-  seed: u64,
-) -> Bool {
-  covers_everyone(applicants, placements)
-    and is_mutual(applicants, workshops, placements)
-    and is_within_openings(workshops, placements)
-    and is_stable_after_draw(applicants, workshops, placements, promises, seed)
+pub spec fn is_allowed(round: Listing, placements: [Placement], seed: u64) -> Bool {
+  covers_everyone(round, placements)
+    and is_mutual(round, placements)
+    and is_within_openings(round, placements)
+    and is_stable_after_draw(round, placements, seed)
 }
 
 // No applicant prefers their place in `others` to their place in `placements`.
 pub spec fn is_no_better(
-  applicants: [Applicant],
+  round: Listing,
   others: [Placement],
   placements: [Placement],
-  promises: [Promise],
   seed: u64,
 ) -> Bool {
-  every applicant in applicants {
+  every applicant in round.applicants {
     every other in others {
       every placement in placements {
         if other.applicant == applicant.id
@@ -294,7 +266,7 @@ pub spec fn is_no_better(
             applicant,
             id,
             placement.workshop,
-            promised_to(promises, applicant.id),
+            promised_to(round.promises, applicant.id),
             seed,
           )
         }
@@ -306,8 +278,8 @@ pub spec fn is_no_better(
 // ---- 5. Misses and their reasons ----
 
 // Each applicant hears about all the choices that they prefer to what they got, and no others.
-pub spec fn explains_higher_choices(applicants: [Applicant], placements: [Placement]) -> Bool {
-  every applicant in applicants {
+pub spec fn explains_higher_choices(round: Listing, placements: [Placement]) -> Bool {
+  every applicant in round.applicants {
     every placement in placements {
       if placement.applicant == applicant.id {
         every id: Int {
@@ -320,8 +292,8 @@ pub spec fn explains_higher_choices(applicants: [Applicant], placements: [Placem
 }
 
 // An applicant's misses are listed best first, and tied ones in order of ID. So none comes twice.
-pub spec fn lists_misses_in_order(applicants: [Applicant], placements: [Placement]) -> Bool {
-  every applicant in applicants {
+pub spec fn lists_misses_in_order(round: Listing, placements: [Placement]) -> Bool {
+  every applicant in round.applicants {
     every placement in placements {
       if placement.applicant == applicant.id { are_in_order(placement.misses, applicant.ranking) }
     }
@@ -339,18 +311,13 @@ pub spec fn are_in_order(misses: [Miss], ranking: [Choice]) -> Bool {
 }
 
 // Each reason is true, and its wording depends on nothing else.
-pub spec fn gives_true_reasons(
-  workshops: [Workshop],
-  placements: [Placement],
-  promises: [Promise],
-  seed: u64,
-) -> Bool {
+pub spec fn gives_true_reasons(round: Listing, placements: [Placement], seed: u64) -> Bool {
   every placement in placements {
     every miss in placement.misses {
-      miss.explanation == explain(miss.reason) and every workshop in workshops {
+      miss.explanation == explain(miss.reason) and every workshop in round.workshops {
         if workshop.id == miss.workshop {
           is_first_true_reason(
-            miss.reason, placement.applicant, workshop, placements, promises, seed,
+            miss.reason, placement.applicant, workshop, placements, round.promises, seed,
           )
         }
       }
@@ -400,21 +367,19 @@ pub spec fn is_first_true_reason(
 
 // All three rules on misses.
 pub spec fn is_explained(round: Listing, placements: [Placement], seed: u64) -> Bool {
-  explains_higher_choices(round.applicants, placements)
-    and lists_misses_in_order(round.applicants, placements)
-    and gives_true_reasons(round.workshops, placements, round.promises, seed)
+  explains_higher_choices(round, placements)
+    and lists_misses_in_order(round, placements)
+    and gives_true_reasons(round, placements, seed)
 }
 
 // ---- 6. The rules of every round, together ----
 
 // All that `place` claims of an outcome. `is_stable` follows from `is_stable_after_draw`.
 pub spec fn keeps_every_rule(round: Listing, outcome: Outcome, seed: u64) -> Bool {
-  is_allowed(round.applicants, round.workshops, outcome.placements, round.promises, seed)
-    and is_best_for_applicants(
-      round.applicants, round.workshops, outcome.placements, round.promises, seed,
-    )
+  is_allowed(round, outcome.placements, seed)
+    and is_best_for_applicants(round, outcome.placements, seed)
     and is_explained(round, outcome.placements, seed)
-    and reports_vacancies(round.workshops, outcome.placements, outcome.vacancies)
+    and reports_vacancies(round, outcome.placements, outcome.vacancies)
 }
 
 // ---- 7. Who competes in a later round, and for what ----
@@ -481,8 +446,8 @@ pub spec fn still_stands(promise: Promise, applicants: [Applicant], workshop: Wo
 }
 
 // Someone who has signed isn't placed at any other workshop, and gets no miss for one.
-pub spec fn moves_nobody_who_signed(promises: [Promise], placements: [Placement]) -> Bool {
-  every promise in promises {
+pub spec fn moves_nobody_who_signed(round: Listing, placements: [Placement]) -> Bool {
+  every promise in round.promises {
     every placement in placements {
       if promise.signed and placement.applicant == promise.applicant {
         (placement.workshop is none or placement.workshop == promise.workshop)
@@ -493,8 +458,8 @@ pub spec fn moves_nobody_who_signed(promises: [Promise], placements: [Placement]
 }
 
 // Someone who has signed and is left unplaced hears why they lost that workshop.
-pub spec fn tells_unplaced_signers_why(promises: [Promise], placements: [Placement]) -> Bool {
-  every promise in promises {
+pub spec fn tells_unplaced_signers_why(round: Listing, placements: [Placement]) -> Bool {
+  every promise in round.promises {
     every placement in placements {
       if promise.signed
           and placement.applicant == promise.applicant
@@ -507,11 +472,11 @@ pub spec fn tells_unplaced_signers_why(promises: [Promise], placements: [Placeme
 
 // Someone who has signed is listed as having given up only if they've withdrawn.
 pub spec fn signers_give_up_only_by_withdrawing(
-  promises: [Promise],
+  round: Listing,
   withdrawn: [Int],
   changes: [Change],
 ) -> Bool {
-  every promise in promises {
+  every promise in round.promises {
     every change in changes {
       if promise.signed and change.applicant == promise.applicant and change.kind is :gave_up {
         withdrawn.has(promise.applicant)
@@ -523,21 +488,20 @@ pub spec fn signers_give_up_only_by_withdrawing(
 // ---- 9. Changes ----
 
 // There's one change for each applicant whose place differs from their promise, in order of ID, and
-// no other. Here `everyone` includes those who have withdrawn.
+// no other. Here the round includes those who have withdrawn.
 pub spec fn lists_changes(
-  everyone: [Applicant],
-  promises: [Promise],
+  round: Listing,
   withdrawn: [Int],
   placements: [Placement],
   changes: [Change],
 ) -> Bool {
-  (every applicant in everyone {
-    place_of(placements, applicant.id) == promised_to(promises, applicant.id)
+  (every applicant in round.applicants {
+    place_of(placements, applicant.id) == promised_to(round.promises, applicant.id)
       or any change in changes { change.applicant == applicant.id }
   })
     and (every change in changes {
-      any applicant in everyone {
-        is_change_of(change, applicant, promises, withdrawn, placements)
+      any applicant in round.applicants {
+        is_change_of(change, applicant, round.promises, withdrawn, placements)
       }
     })
     and every j in 0..changes.size {

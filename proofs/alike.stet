@@ -52,22 +52,20 @@ pub spec fn are_alike(one: Listing, other: Listing) -> Bool {
 }
 
 proof fn stays_allowed(one: Listing, other: Listing, placements: [Placement], seed: u64) {
-  require are_alike(one, other),
-    is_allowed(one.applicants, one.workshops, placements, one.promises, seed)
-  claim covers_everyone(other.applicants, placements)
-  claim is_mutual(other.applicants, other.workshops, placements)
-  claim is_within_openings(other.workshops, placements)
-  claim is_stable_after_draw(other.applicants, other.workshops, placements, other.promises, seed)
+  require are_alike(one, other), is_allowed(one, placements, seed)
+  claim covers_everyone(other, placements)
+  claim is_mutual(other, placements)
+  claim is_within_openings(other, placements)
+  claim is_stable_after_draw(other, placements, seed)
 }
 
 proof fn stays_best(one: Listing, other: Listing, placements: [Placement], seed: u64) {
-  require are_alike(one, other),
-    is_best_for_applicants(one.applicants, one.workshops, placements, one.promises, seed)
-  claim is_best_for_applicants(other.applicants, other.workshops, placements, other.promises, seed)
+  require are_alike(one, other), is_best_for_applicants(one, placements, seed)
+  claim is_best_for_applicants(other, placements, seed)
 
   prove every rival: Alternative {
-    if is_allowed(other.applicants, other.workshops, rival.placements, other.promises, seed) {
-      is_no_better(other.applicants, rival.placements, placements, other.promises, seed)
+    if is_allowed(other, rival.placements, seed) {
+      is_no_better(other, rival.placements, placements, seed)
     }
   } by {
     stays_allowed(other, one, rival.placements, seed)
@@ -83,8 +81,8 @@ pub proof fn stays_best_in_any_order(
   require is_permutation(other.applicants, one.applicants),
     is_permutation(other.workshops, one.workshops)
   require one.promises == other.promises
-  require is_best_for_applicants(one.applicants, one.workshops, placements, one.promises, seed)
-  claim is_best_for_applicants(other.applicants, other.workshops, placements, other.promises, seed)
+  require is_best_for_applicants(one, placements, seed)
+  claim is_best_for_applicants(other, placements, seed)
 
   stays_best(one, other, placements, seed)
 }
@@ -139,9 +137,9 @@ proof fn stays_explained(one: Listing, other: Listing, placements: [Placement], 
     any applicant in one.applicants { applicant.id == placement.applicant }
   }
 
-  claim explains_higher_choices(other.applicants, placements)
-  claim lists_misses_in_order(other.applicants, placements)
-  claim gives_true_reasons(other.workshops, placements, other.promises, seed)
+  claim explains_higher_choices(other, placements)
+  claim lists_misses_in_order(other, placements)
+  claim gives_true_reasons(other, placements, seed)
 }
 
 pub proof fn still_keeps_every_rule(one: Listing, other: Listing, outcome: Outcome, seed: u64) {
@@ -149,7 +147,7 @@ pub proof fn still_keeps_every_rule(one: Listing, other: Listing, outcome: Outco
   require one.applicants.all_distinct(applicant => applicant.id)
   claim keeps_every_rule(other, outcome, seed)
 
-  places_only_applicants(one.applicants, outcome.placements)
+  places_only_applicants(one, outcome.placements)
   stays_allowed(one, other, outcome.placements, seed)
   stays_best(one, other, outcome.placements, seed)
   stays_explained(one, other, outcome.placements, seed)
@@ -165,9 +163,9 @@ pub proof fn keeps_the_rules_in_any_order(
     is_permutation(other.workshops, one.workshops)
   require one.promises == other.promises, keeps_every_rule(one, outcome, seed)
   require one.applicants.all_distinct(applicant => applicant.id)
-  require is_stable(one.applicants, one.workshops, outcome.placements, one.promises)
+  require is_stable(one, outcome.placements)
   claim keeps_every_rule(other, outcome, seed)
-  claim is_stable(other.applicants, other.workshops, outcome.placements, other.promises)
+  claim is_stable(other, outcome.placements)
 
   still_keeps_every_rule(one, other, outcome, seed)
 }
@@ -256,8 +254,8 @@ pub proof fn still_lists_changes(
   changes: [Change],
 ) {
   require are_alike(one, other), is_permutation(withdrawn, other_withdrawn)
-  require lists_changes(one.applicants, one.promises, withdrawn, placements, changes)
-  claim lists_changes(other.applicants, other.promises, other_withdrawn, placements, changes)
+  require lists_changes(one, withdrawn, placements, changes)
+  claim lists_changes(other, other_withdrawn, placements, changes)
 }
 
 pub proof fn erasing_is_alike(round: Listing, withdrawn: [Int], erased: Listing) {

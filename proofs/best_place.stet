@@ -28,12 +28,12 @@ spec fn Run.stands_for(self, rival: Rival, others: [Placement]) -> Bool {
 }
 
 // Both lists are in order of ID, and neither has anyone that the other lacks.
-proof fn placements_line_up(applicants: [Applicant], placements: [Placement]) {
-  require applicants.strictly_sorted((a, b) => a.id < b.id)
-  require rules.covers_everyone(applicants, placements)
-  claim every at, placement in placements { placement.applicant == applicants[at].id }
+proof fn placements_line_up(listing: rules.Listing, placements: [Placement]) {
+  require listing.applicants.strictly_sorted((a, b) => a.id < b.id)
+  require rules.covers_everyone(listing, placements)
+  claim every at, placement in placements { placement.applicant == listing.applicants[at].id }
 
-  ids = applicants.map(applicant => applicant.id)
+  ids = listing.applicants.map(applicant => applicant.id)
   placed = placements.map(placement => placement.applicant)
   pigeonhole(ids, id => id, placed)
   same_members_sorted(ids, placed, (a, b) => a < b)
@@ -45,7 +45,7 @@ proof fn wanting_is_preferring(run: Run, rival: Rival, others: [Placement], at: 
   spec list = run.proposals[at]
 
   require run.is_finished(), 0 <= at < run.applicants.size, 0 <= tried < list.size
-  require run.stands_for(rival, others), rules.is_mutual(run.applicants, run.workshops, others)
+  require run.stands_for(rival, others), rules.is_mutual(run.listing(), others)
   require rival.leaves_wanting(run.proposals, at, tried)
 
   claim applicant_prefers(
@@ -61,8 +61,7 @@ proof fn rival_turns_away(run: Run, rival: Rival, others: [Placement], at: Int, 
   spec proposal = run.proposals[at][tried]
 
   require run.is_finished(), 0 <= at < run.applicants.size, 0 <= tried < run.proposals[at].size
-  require run.stands_for(rival, others),
-    rules.is_allowed(run.applicants, run.workshops, others, run.promises, run.seed)
+  require run.stands_for(rival, others), rules.is_allowed(run.listing(), others, run.seed)
   require rival.leaves_wanting(run.proposals, at, tried)
 
   claim not rival.takes_over(run.proposals, proposal.workshop, proposal.standing, at)
@@ -90,7 +89,7 @@ proof fn rival_turns_away(run: Run, rival: Rival, others: [Placement], at: Int, 
 
 proof fn rival_is_fair(run: Run, rival: Rival, others: [Placement]) {
   require run.is_finished(), run.stands_for(rival, others)
-  require rules.is_allowed(run.applicants, run.workshops, others, run.promises, run.seed)
+  require rules.is_allowed(run.listing(), others, run.seed)
   claim rival.is_fair(run.proposals, run.workshops.map(workshop => workshop.openings))
 
   prove every at, list in run.proposals {
@@ -107,7 +106,7 @@ proof fn rival_is_fair(run: Run, rival: Rival, others: [Placement]) {
 // A better place would be one that refused the applicant, and a fair rival avoids those.
 proof fn rival_is_no_better(run: Run, rival: Rival, others: [Placement], at: Int) {
   require run.is_finished(), 0 <= at < run.applicants.size, run.stands_for(rival, others)
-  require rules.is_mutual(run.applicants, run.workshops, others)
+  require rules.is_mutual(run.listing(), others)
   require rival.avoids(run.matched.refusals, run.proposals)
   claim if others[at].workshop is some(id) {
     not applicant_prefers(
@@ -138,12 +137,12 @@ proof fn others_are_no_better(run: Run, others: [Placement]) {
   spec openings = run.workshops.map(workshop => workshop.openings)
 
   require run.is_finished(), matching.are_forced(run.matched.refusals, run.proposals, openings)
-  require rules.is_allowed(run.applicants, run.workshops, others, run.promises, run.seed)
+  require rules.is_allowed(run.listing(), others, run.seed)
 
-  claim rules.is_no_better(run.applicants, others, run.placements, run.promises, run.seed)
+  claim rules.is_no_better(run.listing(), others, run.placements, run.seed)
 
   rival = run.rival_of(others)
-  placements_line_up(run.applicants, others)
+  placements_line_up(run.listing(), others)
   rival_is_fair(run, rival, others)
   prove every at, other in others {
     if other.workshop is some(id) {
@@ -165,13 +164,11 @@ proof fn gives_the_best_places(run: Run) {
 
   require run.is_finished(), matching.are_forced(run.matched.refusals, run.proposals, openings)
 
-  claim rules.is_best_for_applicants(
-    run.applicants, run.workshops, run.placements, run.promises, run.seed,
-  )
+  claim rules.is_best_for_applicants(run.listing(), run.placements, run.seed)
 
   prove every other: rules.Alternative {
-    if rules.is_allowed(run.applicants, run.workshops, other.placements, run.promises, run.seed) {
-      rules.is_no_better(run.applicants, other.placements, run.placements, run.promises, run.seed)
+    if rules.is_allowed(run.listing(), other.placements, run.seed) {
+      rules.is_no_better(run.listing(), other.placements, run.placements, run.seed)
     }
   } by {
     others_are_no_better(run, other.placements)

@@ -16,8 +16,7 @@ proof fn promised_too_many(
 
   require round.promises.all_distinct(promise => promise.applicant), standing.has(broken)
   require round.workshops.all_distinct(other => other.id), round.workshops.has(workshop)
-  require covers_everyone(round.applicants, placements),
-    is_mutual(round.applicants, round.workshops, placements)
+  require covers_everyone(round, placements), is_mutual(round, placements)
   require every placement in placements {
     if placement.workshop == workshop.id { placement.applicant != broken.applicant }
   }
@@ -42,7 +41,7 @@ pub proof fn stability_keeps_promises(round: Listing, placements: [Placement], s
   require round.applicants.all_distinct(applicant => applicant.id)
   require round.workshops.all_distinct(workshop => workshop.id)
   require round.promises.all_distinct(promise => promise.applicant)
-  require is_allowed(round.applicants, round.workshops, placements, round.promises, seed)
+  require is_allowed(round, placements, seed)
   claim keeps_promises(round, placements)
 
   prove every workshop in round.workshops {

@@ -93,6 +93,10 @@ spec data Run {
   placements: [Placement],
 }
 
+spec fn Run.listing(self) -> rules.Listing {
+  rules.Listing { applicants: @applicants, workshops: @workshops, promises: @promises }
+}
+
 spec fn Run.promised(self, at: Int) -> Int? {
   require 0 <= at < @applicants.size
 
@@ -234,9 +238,9 @@ proof fn keeps_the_rules(run: Run) {
     run.matched.seats[position].size == seats_taken(workshop.id, run.placements)
   }
 
-  claim rules.is_mutual(run.applicants, run.workshops, run.placements)
-  claim rules.is_within_openings(run.workshops, run.placements)
-  claim rules.is_stable(run.applicants, run.workshops, run.placements, run.promises)
+  claim rules.is_mutual(run.listing(), run.placements)
+  claim rules.is_within_openings(run.listing(), run.placements)
+  claim rules.is_stable(run.listing(), run.placements)
 
   prove every position, workshop in run.workshops {
     are_seats_of(run.matched.seats[position], workshop, run.placements, run.promises, run.seed)
@@ -296,9 +300,7 @@ proof fn drawn_choice_turned_away(run: Run, at: Int, position: Int) {
 
 proof fn follows_the_draw(run: Run) {
   require run.is_finished()
-  claim rules.is_stable_after_draw(
-    run.applicants, run.workshops, run.placements, run.promises, run.seed,
-  )
+  claim rules.is_stable_after_draw(run.listing(), run.placements, run.seed)
 
   prove every at, applicant in run.applicants {
     every position, workshop in run.workshops {
@@ -420,9 +422,9 @@ proof fn explains_every_miss(run: Run) {
     )
   }
 
-  claim rules.explains_higher_choices(run.applicants, run.placements)
-  claim rules.lists_misses_in_order(run.applicants, run.placements)
-  claim rules.gives_true_reasons(run.workshops, run.placements, run.promises, run.seed)
+  claim rules.explains_higher_choices(run.listing(), run.placements)
+  claim rules.lists_misses_in_order(run.listing(), run.placements)
+  claim rules.gives_true_reasons(run.listing(), run.placements, run.seed)
 
   prove every at, placement in run.placements {
     every miss in placement.misses {

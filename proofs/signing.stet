@@ -95,16 +95,16 @@ pub proof fn unsigned_rankings_stay_whole(round: Listing) {
 
 // Places and misses come only from the choices that an applicant still wants.
 pub proof fn signing_stops_moves(round: Listing, placements: [Placement]) {
-  spec wanted = round.after_signing().applicants
+  spec wanted = round.after_signing()
 
   require rankings.can_be_decided(round.applicants, round.workshops)
-  require covers_everyone(wanted, placements), is_mutual(wanted, round.workshops, placements)
+  require covers_everyone(wanted, placements), is_mutual(wanted, placements)
   require explains_higher_choices(wanted, placements)
 
-  claim moves_nobody_who_signed(round.promises, placements)
+  claim moves_nobody_who_signed(round, placements)
 
   places_only_applicants(wanted, placements)
-  prove every at, applicant in wanted {
+  prove every at, applicant in wanted.applicants {
     every id: Int {
       if has_turned_down(round.promises, applicant.id, id) {
         rank_in(applicant.ranking, id) is none
@@ -114,7 +114,7 @@ pub proof fn signing_stops_moves(round: Listing, placements: [Placement]) {
     signing_keeps_ranks(round.applicants[at], round.promises)
   }
 
-  prove every applicant in wanted {
+  prove every applicant in wanted.applicants {
     every placement in placements {
       if placement.applicant == applicant.id {
         every miss in placement.misses {
@@ -127,15 +127,15 @@ pub proof fn signing_stops_moves(round: Listing, placements: [Placement]) {
 
 // A signer still wants their workshop, so if they're unplaced it's a choice that fell through.
 pub proof fn signing_leaves_a_reason(round: Listing, withdrawn: [Int], placements: [Placement]) {
-  spec wanted = round.without(withdrawn).after_signing().applicants
+  spec wanted = round.without(withdrawn).after_signing()
 
   require rankings.is_valid_later(round.applicants, round.workshops, round.promises, withdrawn)
   require covers_everyone(wanted, placements), explains_higher_choices(wanted, placements)
 
-  claim tells_unplaced_signers_why(round.promises, placements)
+  claim tells_unplaced_signers_why(round, placements)
 
   places_only_applicants(wanted, placements)
-  prove every at, applicant in wanted {
+  prove every at, applicant in wanted.applicants {
     every promise in round.promises {
       if promise.signed and promise.applicant == applicant.id {
         prefers(applicant.ranking, promise.workshop, none)
@@ -147,15 +147,10 @@ pub proof fn signing_leaves_a_reason(round: Listing, withdrawn: [Int], placement
 }
 
 // The only workshop that they could miss is the one that they got.
-pub proof fn staying_leaves_no_misses(
-  wanted: [Applicant],
-  promises: [Promise],
-  promise: Promise,
-  placements: [Placement],
-) {
-  require promise.signed, promises.has(promise)
-  require any applicant in wanted { applicant.id == promise.applicant }
-  require explains_higher_choices(wanted, placements), moves_nobody_who_signed(promises, placements)
+pub proof fn staying_leaves_no_misses(round: Listing, promise: Promise, placements: [Placement]) {
+  require promise.signed, round.promises.has(promise)
+  require any applicant in round.applicants { applicant.id == promise.applicant }
+  require explains_higher_choices(round, placements), moves_nobody_who_signed(round, placements)
   claim every placement in placements {
     if placement.applicant == promise.applicant and placement.workshop == promise.workshop {
       placement.misses.is_empty()

@@ -9,27 +9,27 @@ spec fn have_same_places(ones: [Placement], others: [Placement]) -> Bool {
 }
 
 // There are as many placements as applicants, so none is left over for a stranger.
-proof fn places_only_applicants(applicants: [Applicant], placements: [Placement]) {
-  require applicants.all_distinct(applicant => applicant.id),
-    covers_everyone(applicants, placements)
+proof fn places_only_applicants(round: Listing, placements: [Placement]) {
+  require round.applicants.all_distinct(applicant => applicant.id),
+    covers_everyone(round, placements)
   claim every placement in placements {
-    any applicant in applicants { applicant.id == placement.applicant }
+    any applicant in round.applicants { applicant.id == placement.applicant }
   }
 
   pigeonhole(
-    applicants,
+    round.applicants,
     applicant => applicant.id,
     placements.map(placement => placement.applicant),
   )
 }
 
-proof fn applicants_agree(applicants: [Applicant], ones: [Placement], others: [Placement]) {
-  require applicants.all_distinct(applicant => applicant.id)
-  require covers_everyone(applicants, ones), covers_everyone(applicants, others)
+proof fn applicants_agree(round: Listing, ones: [Placement], others: [Placement]) {
+  require round.applicants.all_distinct(applicant => applicant.id)
+  require covers_everyone(round, ones), covers_everyone(round, others)
   claim every at, one in ones { one.applicant == others[at].applicant }
 
-  places_only_applicants(applicants, ones)
-  places_only_applicants(applicants, others)
+  places_only_applicants(round, ones)
+  places_only_applicants(round, others)
   same_members_sorted(
     ones.map(one => one.applicant),
     others.map(other => other.applicant),
@@ -40,13 +40,13 @@ proof fn applicants_agree(applicants: [Applicant], ones: [Placement], others: [P
 // Neither of an applicant's places is better than the other, and the draw leaves no ties.
 proof fn places_agree(round: Listing, ones: [Placement], others: [Placement], seed: u64) {
   require round.applicants.all_distinct(applicant => applicant.id)
-  require is_allowed(round.applicants, round.workshops, ones, round.promises, seed)
-  require is_allowed(round.applicants, round.workshops, others, round.promises, seed)
-  require is_best_for_applicants(round.applicants, round.workshops, ones, round.promises, seed)
-  require is_best_for_applicants(round.applicants, round.workshops, others, round.promises, seed)
+  require is_allowed(round, ones, seed)
+  require is_allowed(round, others, seed)
+  require is_best_for_applicants(round, ones, seed)
+  require is_best_for_applicants(round, others, seed)
   claim have_same_places(ones, others)
 
-  applicants_agree(round.applicants, ones, others)
+  applicants_agree(round, ones, others)
 }
 
 spec fn comes_before(ranking: [Choice], id: Int, other: Int) -> Bool {
@@ -89,13 +89,12 @@ proof fn reason_agrees(
 }
 
 proof fn misses_agree(round: Listing, ones: [Placement], others: [Placement], at: Int, seed: u64) {
-  require rankings.can_be_decided(round.applicants, round.workshops),
-    covers_everyone(round.applicants, ones)
+  require rankings.can_be_decided(round.applicants, round.workshops), covers_everyone(round, ones)
   require have_same_places(ones, others), 0 <= at < ones.size
   require is_explained(round, ones, seed), is_explained(round, others, seed)
   claim ones[at].misses == others[at].misses
 
-  places_only_applicants(round.applicants, ones)
+  places_only_applicants(round, ones)
   if round.applicants.first_where(applicant => applicant.id == ones[at].applicant)
       is some(applicant) {
     missed_workshops_agree(applicant.ranking, ones[at].workshop, ones[at].misses, others[at].misses)
@@ -134,16 +133,15 @@ pub proof fn outcomes_agree(round: Listing, one: Outcome, other: Outcome, seed: 
 }
 
 pub proof fn changes_agree(
-  everyone: [Applicant],
-  promises: [Promise],
+  round: Listing,
   withdrawn: [Int],
   placements: [Placement],
   ones: [Change],
   others: [Change],
 ) {
-  require everyone.all_distinct(applicant => applicant.id)
-  require lists_changes(everyone, promises, withdrawn, placements, ones)
-  require lists_changes(everyone, promises, withdrawn, placements, others)
+  require round.applicants.all_distinct(applicant => applicant.id)
+  require lists_changes(round, withdrawn, placements, ones)
+  require lists_changes(round, withdrawn, placements, others)
   claim ones == others
 
   same_members_sorted(ones, others, (a, b) => a.applicant < b.applicant)
