@@ -51,7 +51,7 @@ export fn place(applicants: [Applicant], workshops: [Workshop], seed: u64) -> Ou
     promises: [],
   }
 
-  proof rules.stays_best_in_any_order(sorted, given, decided.placements, seed)
+  proof rules.keeps_every_rule_in_any_order(sorted, given, decided, seed)
   decided
 }
 
@@ -124,7 +124,7 @@ export fn place_later(
     sorted.applicants,
     applicant => rules.after_signing(applicant, promises),
   )
-  proof rules.keeps_the_rules_in_any_order(sorted.after_signing(), wanted, decided, seed)
+  proof rules.keeps_every_rule_in_any_order(sorted.after_signing(), wanted, decided, seed)
   proof rules.stability_keeps_promises(wanted, decided.placements, seed)
   proof rules.signing_keeps_promises(given, decided.placements)
   proof rules.signing_stops_moves(given, decided.placements)

@@ -56,7 +56,8 @@ pub proof fn line_order_is_ignored(
   }
 }
 
-// The order in which applicants and workshops signed up makes no difference to the outcome.
+// The order in which applicants and workshops signed up makes no difference to the outcome. This is
+// the case of `line_order_is_ignored` that SPEC.md asks for.
 pub proof fn sign_up_order_is_ignored(
   applicants: [Applicant],
   workshops: [Workshop],
@@ -71,23 +72,7 @@ pub proof fn sign_up_order_is_ignored(
     if place(other_applicants, other_workshops, seed) returns other { one == other }
   }
 
-  rankings.stays_valid(applicants, workshops, other_applicants, other_workshops)
-  applicants_sort_alike(applicants, other_applicants)
-  workshops_sort_alike(workshops, other_workshops)
-}
-
-proof fn applicants_sort_alike(one: [Applicant], other: [Applicant]) {
-  require is_permutation(one, other), one.all_distinct(applicant => applicant.id)
-  claim applicants_by_id(one) == applicants_by_id(other)
-
-  permutation_sorted(applicants_by_id(other), applicants_by_id(one), (a, b) => a.id < b.id)
-}
-
-proof fn workshops_sort_alike(one: [Workshop], other: [Workshop]) {
-  require is_permutation(one, other), one.all_distinct(workshop => workshop.id)
-  claim workshops_by_id(one) == workshops_by_id(other)
-
-  permutation_sorted(workshops_by_id(other), workshops_by_id(one), (a, b) => a.id < b.id)
+  line_order_is_ignored(applicants, workshops, other_applicants, other_workshops, seed)
 }
 
 // Like `rules_allow_only_one_outcome`, for a later round and its changes.

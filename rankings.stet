@@ -61,17 +61,7 @@ pub spec fn is_sound(ranking: [Choice], known: [Int]) -> Bool {
   ranking.all_distinct(choice => choice.id) and every choice in ranking { known.has(choice.id) }
 }
 
-pub spec fn is_valid(applicants: [Applicant], workshops: [Workshop]) -> Bool {
-  applicant_ids = applicants.map(applicant => applicant.id)
-  workshop_ids = workshops.map(workshop => workshop.id)
-  applicants.all_distinct(applicant => applicant.id)
-    and workshops.all_distinct(workshop => workshop.id)
-    and (every applicant in applicants { is_sound(applicant.ranking, workshop_ids) })
-    and (every workshop in workshops { is_sound(workshop.ranking, applicant_ids) })
-    and (every workshop in workshops { workshop.openings >= 0 })
-}
-
-// Like `is_valid`, except that a workshop may rank someone who has left the round.
+// All that deciding a round needs. A workshop may still rank someone who has left it.
 pub spec fn can_be_decided(applicants: [Applicant], workshops: [Workshop]) -> Bool {
   workshop_ids = workshops.map(workshop => workshop.id)
   applicants.all_distinct(applicant => applicant.id)
@@ -79,6 +69,13 @@ pub spec fn can_be_decided(applicants: [Applicant], workshops: [Workshop]) -> Bo
     and (every applicant in applicants { is_sound(applicant.ranking, workshop_ids) })
     and (every workshop in workshops { workshop.ranking.all_distinct(choice => choice.id) })
     and (every workshop in workshops { workshop.openings >= 0 })
+}
+
+// The round can be decided, and the workshops rank only its applicants.
+pub spec fn is_valid(applicants: [Applicant], workshops: [Workshop]) -> Bool {
+  applicant_ids = applicants.map(applicant => applicant.id)
+  can_be_decided(applicants, workshops)
+    and every workshop in workshops { is_sound(workshop.ranking, applicant_ids) }
 }
 
 // The round really has this mistake, at the IDs that it names.

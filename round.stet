@@ -84,7 +84,7 @@ pub fn decide(
   }
 
   spec run = Run { applicants, workshops, promises, seed, proposals, matched, placements }
-  proof keeps_the_rules(run)
+  proof gives_a_stable_matching(run)
   proof follows_the_draw(run)
   proof gives_the_best_places(run)
   proof explains_every_miss(run)

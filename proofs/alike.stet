@@ -72,21 +72,6 @@ proof fn stays_best(one: Listing, other: Listing, placements: [Placement], seed:
   }
 }
 
-pub proof fn stays_best_in_any_order(
-  one: Listing,
-  other: Listing,
-  placements: [Placement],
-  seed: u64,
-) {
-  require is_permutation(other.applicants, one.applicants),
-    is_permutation(other.workshops, one.workshops)
-  require one.promises == other.promises
-  require is_best_for_applicants(one, placements, seed)
-  claim is_best_for_applicants(other, placements, seed)
-
-  stays_best(one, other, placements, seed)
-}
-
 proof fn applicants_are_alike(one: Listing, other: Listing) {
   require is_reordering(one, other), rankings.is_valid(one.applicants, one.workshops)
   claim other.applicants.all_distinct(applicant => applicant.id)
@@ -153,7 +138,7 @@ pub proof fn still_keeps_every_rule(one: Listing, other: Listing, outcome: Outco
   stays_explained(one, other, outcome.placements, seed)
 }
 
-pub proof fn keeps_the_rules_in_any_order(
+pub proof fn keeps_every_rule_in_any_order(
   one: Listing,
   other: Listing,
   outcome: Outcome,

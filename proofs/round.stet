@@ -232,7 +232,7 @@ proof fn higher_choice_turned_away(run: Run, at: Int, position: Int) {
   }
 }
 
-proof fn keeps_the_rules(run: Run) {
+proof fn gives_a_stable_matching(run: Run) {
   require run.is_finished()
   claim every position, workshop in run.workshops {
     run.matched.seats[position].size == seats_taken(workshop.id, run.placements)
