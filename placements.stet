@@ -3,27 +3,24 @@
 must only panic explicitly
 
 import ./changes { changes_of }
+import ./competing { competitors_among }
 import ./outcome { LaterOutcome, Outcome }
 import ./rankings { Applicant, Problem, Promise, Workshop }
 import ./round
-import ./rules
-import ./signing
+import ./rules { Listing }
 
 // Runs deferred acceptance with applicants proposing. `seed` decides the draw that breaks ties, so
 // the same rankings and seed always give the same outcome, in whatever order they're listed.
 // For a fair draw, choose the seed at random once the IDs and rankings are final, and save it.
 export fn place(applicants: [Applicant], workshops: [Workshop], seed: u64) -> Outcome
     fails Problem {
-  spec given = rules.Listing { applicants, workshops, promises: [] }
+  spec given = Listing { applicants, workshops, promises: [] }
 
   claim succeeds == rankings.is_valid(applicants, workshops)
   claim if fails Problem(problem) { rankings.has_mistake(applicants, workshops, problem) }
   claim if succeeds { rules.is_stable(given, result.placements) }
-
   claim if succeeds { rules.is_stable_after_draw(given, result.placements, seed) }
-
   claim if succeeds { rules.is_best_for_applicants(given, result.placements, seed) }
-
   claim if succeeds { rules.covers_everyone(given, result.placements) }
   claim if succeeds { rules.is_mutual(given, result.placements) }
   claim if succeeds { rules.is_within_openings(given, result.placements) }
@@ -45,12 +42,7 @@ export fn place(applicants: [Applicant], workshops: [Workshop], seed: u64) -> Ou
   sorted_workshops = rankings.workshops_by_id(workshops)
   proof rankings.stays_valid(applicants, workshops, sorted_applicants, sorted_workshops)
   decided = round.decide(sorted_applicants, sorted_workshops, [], seed)
-  spec sorted = rules.Listing {
-    applicants: sorted_applicants,
-    workshops: sorted_workshops,
-    promises: [],
-  }
-
+  spec sorted = Listing { ..given, applicants: sorted_applicants, workshops: sorted_workshops }
   proof rules.keeps_every_rule_in_any_order(sorted, given, decided, seed)
   decided
 }
@@ -68,34 +60,34 @@ export fn place_later(
   promises: [Promise],
   withdrawn: [Int],
 ) -> LaterOutcome fails Problem {
-  spec whole = rules.Listing { applicants, workshops, promises }
-  spec remaining = rules.not_withdrawn(applicants, withdrawn)
-  spec given = rules.Listing { applicants: remaining, workshops, promises }
-  spec wanted = given.after_signing()
+  spec given = Listing { applicants, workshops, promises }
+  spec contest = given.contest(withdrawn)
 
   claim succeeds == rankings.is_valid_later(applicants, workshops, promises, withdrawn)
   claim if fails Problem(problem) {
     rankings.has_later_mistake(applicants, workshops, promises, withdrawn, problem)
   }
 
-  claim if succeeds { rules.is_stable(wanted, result.outcome.placements) }
-
-  claim if succeeds { rules.keeps_every_rule(wanted, result.outcome, seed) }
-  claim if succeeds { rules.keeps_promises(given, result.outcome.placements) }
+  claim if succeeds { rules.is_stable(contest, result.outcome.placements) }
+  claim if succeeds { rules.keeps_every_rule(contest, result.outcome, seed) }
   claim if succeeds {
-    rules.moves_nobody_who_signed(whole, result.outcome.placements)
+    rules.keeps_promises(given.without(withdrawn), result.outcome.placements)
   }
 
   claim if succeeds {
-    rules.lists_changes(whole, withdrawn, result.outcome.placements, result.changes)
+    rules.moves_nobody_who_signed(given, result.outcome.placements)
   }
 
   claim if succeeds {
-    rules.signers_give_up_only_by_withdrawing(whole, withdrawn, result.changes)
+    rules.lists_changes(given, withdrawn, result.outcome.placements, result.changes)
   }
 
   claim if succeeds {
-    rules.tells_unplaced_signers_why(whole, result.outcome.placements)
+    rules.signers_give_up_only_by_withdrawing(given, withdrawn, result.changes)
+  }
+
+  claim if succeeds {
+    rules.tells_unplaced_signers_why(given, result.outcome.placements)
   }
 
   claim terminates
@@ -103,32 +95,15 @@ export fn place_later(
 
   rankings.check_later(applicants, workshops, promises, withdrawn)
 
-  everyone = rankings.applicants_by_id(applicants)
-  gone = Set.of(withdrawn)
-
-  // The workshops may still rank someone who has withdrawn, who now never proposes to them.
-  var staying = everyone.filter(applicant => not gone.has(applicant.id))
+  sorted_applicants = rankings.applicants_by_id(applicants)
   sorted_workshops = rankings.workshops_by_id(workshops)
-  spec sorted = rules.Listing { applicants: staying, workshops: sorted_workshops, promises }
-  proof filter_same(
-    everyone,
-    applicant => not gone.has(applicant.id),
-    applicant => not withdrawn.has(applicant.id),
-  )
-  proof rules.stays_decidable(applicants, workshops, everyone, sorted_workshops, withdrawn)
-  proof rules.signing_stays_decidable(sorted)
-  signing.drop_other_choices(edit staying, promises)
-  decided = round.decide(staying, sorted_workshops, promises, seed)
-  proof permutation_map(
-    remaining,
-    sorted.applicants,
-    applicant => rules.after_signing(applicant, promises),
-  )
-  proof rules.keeps_every_rule_in_any_order(sorted.after_signing(), wanted, decided, seed)
-  proof rules.stability_keeps_promises(wanted, decided.placements, seed)
-  proof rules.signing_keeps_promises(given, decided.placements)
-  proof rules.signing_stops_moves(given, decided.placements)
-  proof rules.signing_leaves_a_reason(whole, withdrawn, decided.placements)
-  changed = changes_of(everyone, promises, withdrawn, decided.placements)
+  competitors = competitors_among(sorted_applicants, promises, withdrawn)
+
+  spec sorted = Listing { applicants: sorted_applicants, workshops: sorted_workshops, promises }
+  proof rules.contest_can_be_decided(given, sorted, withdrawn)
+  decided = round.decide(competitors, sorted_workshops, promises, seed)
+  proof rules.later_rules_follow(given, sorted, withdrawn, decided, seed)
+
+  changed = changes_of(sorted_applicants, promises, withdrawn, decided.placements)
   LaterOutcome { outcome: decided, changes: changed }
 }

@@ -84,20 +84,19 @@ pub proof fn later_rules_allow_only_one_outcome(
   withdrawn: [Int],
   other: LaterOutcome,
 ) {
-  spec whole = Listing { applicants, workshops, promises }
-  spec round = Listing { applicants: not_withdrawn(applicants, withdrawn), workshops, promises }
+  spec round = Listing { applicants, workshops, promises }
 
-  require keeps_every_rule(round.after_signing(), other.outcome, seed)
-  require rules.lists_changes(whole, withdrawn, other.outcome.placements, other.changes)
+  require keeps_every_rule(round.contest(withdrawn), other.outcome, seed)
+  require rules.lists_changes(round, withdrawn, other.outcome.placements, other.changes)
 
   claim if place_later(applicants, workshops, seed, promises, withdrawn) returns one {
     one == other
   }
 
   if place_later(applicants, workshops, seed, promises, withdrawn) returns one {
-    rules.signing_stays_decidable(round)
-    rules.outcomes_agree(round.after_signing(), one.outcome, other.outcome, seed)
-    rules.changes_agree(whole, withdrawn, one.outcome.placements, one.changes, other.changes)
+    rules.signing_stays_decidable(round.without(withdrawn))
+    rules.outcomes_agree(round.contest(withdrawn), one.outcome, other.outcome, seed)
+    rules.changes_agree(round, withdrawn, one.outcome.placements, one.changes, other.changes)
   }
 }
 
@@ -129,14 +128,14 @@ pub proof fn whoever_signed_stays(
 
   if place_later(applicants, workshops, seed, promises, withdrawn) returns later {
     placed = later.outcome.placements
-    wanted = Listing { applicants: remaining, workshops, promises }.after_signing()
+    contest = Listing { applicants, workshops, promises }.contest(withdrawn)
     prove promises.has(promise) and rules.still_stands(promise, remaining, workshop)
-    prove any applicant in wanted.applicants { applicant.id == promise.applicant }
+    prove any applicant in contest.applicants { applicant.id == promise.applicant }
     prove every placement in placed {
       if placement.applicant == promise.applicant { placement.workshop == promise.workshop }
     }
 
-    rules.staying_leaves_no_misses(wanted, promise, placed)
+    rules.staying_leaves_no_misses(contest, promise, placed)
   }
 }
 
@@ -148,7 +147,7 @@ pub proof fn nothing_signed_leaves_every_choice(
   promises: [Promise],
   withdrawn: [Int],
 ) {
-  spec round = Listing { applicants: not_withdrawn(applicants, withdrawn), workshops, promises }
+  spec round = Listing { applicants, workshops, promises }.without(withdrawn)
 
   require every promise in promises { not promise.signed }
 
@@ -217,8 +216,8 @@ pub proof fn later_order_is_ignored(
   rules.signing_stays_alike(round.without(withdrawn), reordered.without(other_withdrawn))
   if place_later(applicants, workshops, seed, promises, withdrawn) returns one {
     rules.still_keeps_every_rule(
-      round.without(withdrawn).after_signing(),
-      reordered.without(other_withdrawn).after_signing(),
+      round.contest(withdrawn),
+      reordered.contest(other_withdrawn),
       one.outcome,
       seed,
     )
@@ -265,7 +264,7 @@ pub proof fn withdrawing_is_like_never_applying(
   rules.signing_stays_decidable(erased)
   if place_later(applicants, workshops, seed, promises, withdrawn) returns one {
     rules.still_keeps_every_rule(
-      round.without(withdrawn).after_signing(),
+      round.contest(withdrawn),
       erased.after_signing(),
       one.outcome,
       seed,

@@ -4,7 +4,7 @@
 // Section 1 has the common terms. Sections 2 to 6 are the rules of every round, and 7 to 9 add
 // those of a later one. A term that serves one rule comes just after it.
 
-part proofs/alike, proofs/promises, proofs/signing, proofs/unique
+part proofs/alike, proofs/later, proofs/promises, proofs/signing, proofs/unique
 
 import ./draw
 import ./outcome { Change, ChangeKind, Miss, Outcome, Placement, Reason, Vacancy, explain }
@@ -383,6 +383,11 @@ pub spec fn keeps_every_rule(round: Listing, outcome: Outcome, seed: u64) -> Boo
 }
 
 // ---- 7. Who competes in a later round, and for what ----
+
+// What's left to decide in a later round. The rules of every round hold of this.
+pub spec fn Listing.contest(self, withdrawn: [Int]) -> Listing {
+  @without(withdrawn).after_signing()
+}
 
 // The round without those who have withdrawn. Rankings and promises may still name them.
 pub spec fn Listing.without(self, withdrawn: [Int]) -> Listing {

@@ -155,25 +155,6 @@ pub proof fn keeps_every_rule_in_any_order(
   still_keeps_every_rule(one, other, outcome, seed)
 }
 
-// A valid round can be decided in any order, whoever withdraws.
-pub proof fn stays_decidable(
-  applicants: [Applicant],
-  workshops: [Workshop],
-  other_applicants: [Applicant],
-  other_workshops: [Workshop],
-  withdrawn: [Int],
-) {
-  require is_permutation(applicants, other_applicants), is_permutation(workshops, other_workshops)
-  require rankings.is_valid(applicants, workshops)
-  claim is_permutation(
-    not_withdrawn(applicants, withdrawn),
-    not_withdrawn(other_applicants, withdrawn),
-  )
-  claim rankings.can_be_decided(not_withdrawn(other_applicants, withdrawn), other_workshops)
-
-  rankings.stays_valid(applicants, workshops, other_applicants, other_workshops)
-}
-
 pub proof fn stays_valid_later(
   one: Listing,
   other: Listing,

@@ -37,7 +37,7 @@ proof fn promised_too_many(
   pigeonhole(seated, placement => placement.applicant, owed)
 }
 
-pub proof fn stability_keeps_promises(round: Listing, placements: [Placement], seed: u64) {
+proof fn stability_keeps_promises(round: Listing, placements: [Placement], seed: u64) {
   require round.applicants.all_distinct(applicant => applicant.id)
   require round.workshops.all_distinct(workshop => workshop.id)
   require round.promises.all_distinct(promise => promise.applicant)

@@ -56,7 +56,7 @@ pub proof fn signing_stays_alike(one: Listing, other: Listing) {
 }
 
 // Nobody turns down the workshop that promised them, so the same promises still stand.
-pub proof fn signing_keeps_promises(round: Listing, placements: [Placement]) {
+proof fn signing_keeps_promises(round: Listing, placements: [Placement]) {
   spec signed = round.after_signing()
 
   require rankings.can_be_decided(round.applicants, round.workshops)
@@ -94,17 +94,17 @@ pub proof fn unsigned_rankings_stay_whole(round: Listing) {
 }
 
 // Places and misses come only from the choices that an applicant still wants.
-pub proof fn signing_stops_moves(round: Listing, placements: [Placement]) {
-  spec wanted = round.after_signing()
+proof fn signing_stops_moves(round: Listing, placements: [Placement]) {
+  spec contest = round.after_signing()
 
   require rankings.can_be_decided(round.applicants, round.workshops)
-  require covers_everyone(wanted, placements), is_mutual(wanted, placements)
-  require explains_higher_choices(wanted, placements)
+  require covers_everyone(contest, placements), is_mutual(contest, placements)
+  require explains_higher_choices(contest, placements)
 
   claim moves_nobody_who_signed(round, placements)
 
-  places_only_applicants(wanted, placements)
-  prove every at, applicant in wanted.applicants {
+  places_only_applicants(contest, placements)
+  prove every at, applicant in contest.applicants {
     every id: Int {
       if has_turned_down(round.promises, applicant.id, id) {
         rank_in(applicant.ranking, id) is none
@@ -114,7 +114,7 @@ pub proof fn signing_stops_moves(round: Listing, placements: [Placement]) {
     signing_keeps_ranks(round.applicants[at], round.promises)
   }
 
-  prove every applicant in wanted.applicants {
+  prove every applicant in contest.applicants {
     every placement in placements {
       if placement.applicant == applicant.id {
         every miss in placement.misses {
@@ -126,16 +126,16 @@ pub proof fn signing_stops_moves(round: Listing, placements: [Placement]) {
 }
 
 // A signer still wants their workshop, so if they're unplaced it's a choice that fell through.
-pub proof fn signing_leaves_a_reason(round: Listing, withdrawn: [Int], placements: [Placement]) {
-  spec wanted = round.without(withdrawn).after_signing()
+proof fn signing_leaves_a_reason(round: Listing, withdrawn: [Int], placements: [Placement]) {
+  spec contest = round.contest(withdrawn)
 
   require rankings.is_valid_later(round.applicants, round.workshops, round.promises, withdrawn)
-  require covers_everyone(wanted, placements), explains_higher_choices(wanted, placements)
+  require covers_everyone(contest, placements), explains_higher_choices(contest, placements)
 
   claim tells_unplaced_signers_why(round, placements)
 
-  places_only_applicants(wanted, placements)
-  prove every at, applicant in wanted.applicants {
+  places_only_applicants(contest, placements)
+  prove every at, applicant in contest.applicants {
     every promise in round.promises {
       if promise.signed and promise.applicant == applicant.id {
         prefers(applicant.ranking, promise.workshop, none)
