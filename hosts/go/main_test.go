@@ -14,7 +14,7 @@ func Example() {
 	if err != nil {
 		panic(err)
 	}
-	printOutcome(os.Stdout, outcome)
+	letterPrinter{os.Stdout, applicantNames, workshopNames}.printOutcome(outcome)
 	// Output:
 	// Dear Ada, you have a place at Rye Street Bakery.
 	// Dear Ben, you have a place at Spoke & Chain.
@@ -34,11 +34,11 @@ func printLaterLetters(signatures ...signature) {
 	if err != nil {
 		panic(err)
 	}
-	later, err := placeLater(first, signatures, 2028)
+	later, err := runDemoLaterRound(first, signatures, 2028)
 	if err != nil {
 		panic(err)
 	}
-	printLaterOutcome(os.Stdout, later, lateApplicants)
+	letterPrinter{os.Stdout, applicantNames, workshopNames}.printLaterOutcome(later, lateApplicants)
 }
 
 func Example_later() {
@@ -75,7 +75,7 @@ func TestLateApplicantWhoWithdrewGetsNoLetter(t *testing.T) {
 	late := []placements.Applicant{{ID: gus}}
 	later, err := placements.PlaceLater(late, nil, 2028, nil, []int{gus})
 	var letters strings.Builder
-	printLaterOutcome(&letters, later, late)
+	letterPrinter{&letters, applicantNames, workshopNames}.printLaterOutcome(later, late)
 	if err != nil || letters.Len() != 0 {
 		t.Fatalf("got %q, %v", letters.String(), err)
 	}

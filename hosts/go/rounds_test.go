@@ -33,7 +33,7 @@ func (r *records) runFirst(t *testing.T) (printed string) {
 	}
 	r.outcome = outcome
 	var out strings.Builder
-	printOutcome(&out, outcome)
+	letterPrinter{&out, applicantNames, workshopNames}.printOutcome(outcome)
 	return out.String()
 }
 
@@ -45,7 +45,7 @@ func (r *records) runLater(t *testing.T) (printed string) {
 	}
 	r.outcome = later.Outcome
 	var out strings.Builder
-	printLaterOutcome(&out, later, r.late)
+	letterPrinter{&out, applicantNames, workshopNames}.printLaterOutcome(later, r.late)
 	return out.String()
 }
 
