@@ -1,7 +1,6 @@
 package main
 
-// The proofs are about the Stet source, and take the tickets as given. This compares what reaches Go
-// with a plain version that follows README.md, and shares no code with the library.
+// A plain, slow version of both rounds. It follows README.md, and shares no code with the library.
 
 import (
 	"cmp"
@@ -9,10 +8,8 @@ import (
 	"encoding/binary"
 	"fmt"
 	"maps"
-	"math"
 	"reflect"
 	"slices"
-	"testing"
 
 	"stet/placements"
 )
@@ -155,52 +152,28 @@ func (s spring) placePlainly(seed uint64) (outcome placements.Outcome) {
 	return outcome
 }
 
-// Spreads the IDs and ranks over all the integers, so that an ID isn't a position, the sign-ups
-// aren't in order of ID, and subtracting two ranks can overflow.
-func (s spring) scattered() spring {
-	scatter := func(n int) int { return n * 0x61c8864680b583eb } // It's odd, so numbers stay distinct.
-	scatterAll := func(list ranking) {
-		for at, choice := range list {
-			list[at] = placements.Choice{ID: scatter(choice.ID), Rank: scatter(choice.Rank)}
-		}
+func (s spring) changesPlainly(outcome placements.Outcome) (changes []placements.Change) {
+	placeOf := map[int]*int{}
+	for _, placement := range outcome.Placements {
+		placeOf[placement.Applicant] = placement.Workshop
 	}
-	for at := range s.applicants {
-		s.applicants[at].ID = scatter(s.applicants[at].ID)
-		scatterAll(s.applicants[at].Ranking)
-	}
-	for at := range s.workshops {
-		s.workshops[at].ID = scatter(s.workshops[at].ID)
-		scatterAll(s.workshops[at].Ranking)
-	}
-	return s
-}
-
-func (s spring) compareWithPlain(t *testing.T, got placements.Outcome, seed uint64) {
-	want := s.placePlainly(seed)
-	if len(got.Placements) != len(want.Placements) || !slices.Equal(got.Vacancies, want.Vacancies) {
-		t.Fatalf("seed %d: got %d placements and %v, want %d and %v",
-			seed, len(got.Placements), got.Vacancies, len(want.Placements), want.Vacancies)
-	}
-	for at, one := range got.Placements {
-		other := want.Placements[at]
-		if one.Applicant != other.Applicant || !reflect.DeepEqual(one.Workshop, other.Workshop) || !slices.Equal(one.Misses, other.Misses) {
-			t.Fatalf("seed %d: applicant %d's placement isn't the plain version's", seed, other.Applicant)
-		}
-	}
-}
-
-func TestAgreesWithPlainVersion(t *testing.T) {
-	for name, s := range map[string]spring{
-		"usual":                    madeUpSpring(400, 120, 8),
-		"scattered IDs and ranks":  madeUpSpring(400, 120, 8).scattered(),
-		"a few large workshops":    madeUpSpring(500, 6, 3).scattered(),
-		"everyone ranks everyone":  madeUpSpring(120, 60, 60).scattered(),
-		"far more than one spring": madeUpSpring(3000, 500, 10).scattered(),
-	} {
-		t.Run(name, func(t *testing.T) {
-			for _, seed := range []uint64{0, 2027, math.MaxUint64} {
-				s.compareWithPlain(t, s.place(t, seed), seed)
+	for _, applicant := range s.applicants {
+		change := placements.Change{Applicant: applicant.ID, Workshop: placeOf[applicant.ID], Kind: placements.ChangeKindNewlyPlaced}
+		if promised, hasPromise := s.promised[applicant.ID]; hasPromise {
+			change.Promised, change.Kind = &promised, placements.ChangeKindDisplaced
+			before, isListed := rankIn(applicant.Ranking, promised)
+			if s.withdrawn[applicant.ID] || !isListed {
+				change.Kind = placements.ChangeKindGaveUp
+			} else if change.Workshop != nil {
+				if after, _ := rankIn(applicant.Ranking, *change.Workshop); after < before {
+					change.Kind = placements.ChangeKindMovedUp
+				}
 			}
-		})
+		}
+		if !reflect.DeepEqual(change.Promised, change.Workshop) {
+			changes = append(changes, change)
+		}
 	}
+	slices.SortFunc(changes, func(a, b placements.Change) int { return cmp.Compare(a.Applicant, b.Applicant) })
+	return changes
 }

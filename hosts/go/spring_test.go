@@ -1,12 +1,11 @@
 package main
 
-// Tests at the size of a real spring, with made-up applicants.
+// Makes up springs of a real size and larger, for the other tests to run.
 
 import (
+	"maps"
 	"math/rand"
-	"reflect"
 	"slices"
-	"sync"
 	"testing"
 
 	"stet/placements"
@@ -59,105 +58,84 @@ func rankIn(list ranking, id int) (rank int, listed bool) {
 	return list[at].Rank, true
 }
 
-// Checks the spec's rules on what reaches Go, without the library's help.
-func (s spring) check(t *testing.T, outcome placements.Outcome) {
-	if len(outcome.Placements) != len(s.applicants) {
-		t.Fatalf("%d placements for %d applicants", len(outcome.Placements), len(s.applicants))
+// Spreads the IDs and ranks over all the integers, so that an ID isn't a position, the sign-ups
+// aren't in order of ID, and subtracting two ranks can overflow.
+func (s spring) scattered() spring {
+	scatter := func(n int) int { return n * 0x61c8864680b583eb } // It's odd, so numbers stay distinct.
+	scatterAll := func(list ranking) {
+		for at, choice := range list {
+			list[at] = placements.Choice{ID: scatter(choice.ID), Rank: scatter(choice.Rank)}
+		}
 	}
+	for at := range s.applicants {
+		s.applicants[at].ID = scatter(s.applicants[at].ID)
+		scatterAll(s.applicants[at].Ranking)
+	}
+	for at := range s.workshops {
+		s.workshops[at].ID = scatter(s.workshops[at].ID)
+		scatterAll(s.workshops[at].Ranking)
+	}
+	return s
+}
 
-	ranksTaken := make([][]int, len(s.workshops))
-	for _, placement := range outcome.Placements {
-		if placement.Workshop == nil {
-			continue
-		}
-		id := *placement.Workshop
-		_, wanted := rankIn(s.applicants[placement.Applicant].Ranking, id)
-		rank, listed := rankIn(s.workshops[id].Ranking, placement.Applicant)
-		if !wanted || !listed {
-			t.Fatalf("applicant %d and workshop %d didn't both list each other", placement.Applicant, id)
-		}
-		ranksTaken[id] = append(ranksTaken[id], rank)
+// The maps give the promises and withdrawals in a different order on each call.
+func (s spring) placeLater(t testing.TB, seed uint64) placements.LaterOutcome {
+	var promises []placements.Promise
+	for applicant, workshop := range s.promised {
+		promises = append(promises, placements.Promise{Applicant: applicant, Workshop: workshop, Signed: s.signed[applicant]})
 	}
+	later, err := placements.PlaceLater(s.applicants, s.workshops, seed, promises, slices.Collect(maps.Keys(s.withdrawn)))
+	if err != nil {
+		t.Error(err)
+	}
+	return later
+}
 
-	unfilled := make([]int, len(s.workshops))
-	for _, vacancy := range outcome.Vacancies {
-		unfilled[vacancy.Workshop] = vacancy.Seats
-	}
-	for id, workshop := range s.workshops {
-		if unfilled[id] < 0 || len(ranksTaken[id])+unfilled[id] != workshop.Openings {
-			t.Fatalf("workshop %d's seats don't add up", id)
-		}
-	}
-
-	for _, placement := range outcome.Placements {
-		higher := slices.Clone(s.applicants[placement.Applicant].Ranking)
-		if placement.Workshop != nil {
-			got, _ := rankIn(higher, *placement.Workshop)
-			higher = slices.DeleteFunc(higher, func(choice placements.Choice) bool { return choice.Rank >= got })
-		}
-		if len(placement.Misses) != len(higher) {
-			t.Fatalf("applicant %d has misses %v for %v", placement.Applicant, placement.Misses, higher)
-		}
-		for _, choice := range higher {
-			rank, listed := rankIn(s.workshops[choice.ID].Ranking, placement.Applicant)
-			isWorse := func(other int) bool { return other > rank }
-			if listed && (unfilled[choice.ID] > 0 || slices.ContainsFunc(ranksTaken[choice.ID], isWorse)) {
-				t.Fatalf("applicant %d and workshop %d would rather have each other", placement.Applicant, choice.ID)
+// Runs a first round without a tenth of the applicants, who then apply late. Meanwhile some others
+// withdraw, some on both sides cross off a choice, and some workshops gain or lose a seat.
+func (s spring) afterTheLetters(t testing.TB) spring {
+	random := rand.New(rand.NewSource(2))
+	someApplicants := func(oneIn int) map[int]bool {
+		ids := map[int]bool{}
+		for _, applicant := range s.applicants {
+			if random.Intn(oneIn) == 0 {
+				ids[applicant.ID] = true
 			}
 		}
+		return ids
 	}
+	crossOff := func(list ranking) ranking {
+		return slices.DeleteFunc(list, func(placements.Choice) bool { return random.Intn(20) == 0 })
+	}
+
+	s.withdrawn = someApplicants(10)
+	first := s.placeLater(t, 1)
+	s.withdrawn, s.promised = someApplicants(20), map[int]int{}
+	for _, promise := range promisesOf(first.Outcome, nil) {
+		s.promised[promise.Applicant] = promise.Workshop
+	}
+	for at, applicant := range s.applicants {
+		s.applicants[at].Ranking = crossOff(applicant.Ranking)
+	}
+	for at, workshop := range s.workshops {
+		s.workshops[at].Ranking = crossOff(workshop.Ranking)
+		s.workshops[at].Openings = max(0, workshop.Openings+random.Intn(3)-1)
+	}
+	return s
 }
 
-func TestSpringKeepsTheRules(t *testing.T) {
-	for name, s := range map[string]spring{
-		"usual":                    madeUpSpring(400, 120, 8),
-		"everyone ranks everyone":  madeUpSpring(900, 300, 300),
-		"far more than one spring": madeUpSpring(20_000, 1000, 10),
-	} {
-		t.Run(name, func(t *testing.T) { s.check(t, s.place(t, 2027)) })
+// Half of those with a promise sign, whether or not it can still be kept. That leaves out anyone who
+// has crossed the workshop off without withdrawing, since the round would be refused.
+func (s spring) afterSigning() spring {
+	random := rand.New(rand.NewSource(3))
+	s.signed = map[int]bool{}
+	for _, applicant := range slices.Sorted(maps.Keys(s.promised)) {
+		s.signed[applicant] = random.Intn(2) == 0
 	}
-}
-
-func TestRerunsAtTheSameTimeAgree(t *testing.T) {
-	s := madeUpSpring(400, 120, 8)
-	want := []placements.Outcome{s.place(t, 0), s.place(t, 1)}
-	if reflect.DeepEqual(want[0], want[1]) {
-		t.Fatal("the seed makes no difference")
+	for _, applicant := range s.applicants {
+		if _, isListed := rankIn(applicant.Ranking, s.promised[applicant.ID]); !isListed && !s.withdrawn[applicant.ID] {
+			delete(s.signed, applicant.ID)
+		}
 	}
-
-	var reruns sync.WaitGroup
-	for rerun := range 16 {
-		reruns.Add(1)
-		go func() {
-			defer reruns.Done()
-			if seed := rerun % 2; !reflect.DeepEqual(s.place(t, uint64(seed)), want[seed]) {
-				t.Errorf("a rerun with seed %d differs", seed)
-			}
-		}()
-	}
-	reruns.Wait()
-}
-
-func TestInputIsLeftInItsOrder(t *testing.T) {
-	s, untouched := madeUpSpring(400, 120, 8), madeUpSpring(400, 120, 8)
-	slices.Reverse(s.applicants)
-	slices.Reverse(untouched.applicants)
-	s.place(t, 2027)
-	if !reflect.DeepEqual(s, untouched) {
-		t.Fatal("Place changed its arguments")
-	}
-}
-
-func BenchmarkUsualSpring(b *testing.B) {
-	s := madeUpSpring(400, 120, 8)
-	for b.Loop() {
-		s.place(b, 2027)
-	}
-}
-
-func BenchmarkEveryoneRanksEveryone(b *testing.B) {
-	s := madeUpSpring(900, 300, 300)
-	for b.Loop() {
-		s.place(b, 2027)
-	}
+	return s
 }

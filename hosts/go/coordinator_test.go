@@ -1,7 +1,6 @@
 package main
 
-// One round after another through the small caller, which makes each round's promises from the round
-// before. The owner's cases call Ada, Ben and Cleo 1, 2 and 3, the bakery 10 and the cabinetmaker 20.
+// One round after another through promises.go and letters.go, as the coordinator would run them.
 
 import (
 	"fmt"
