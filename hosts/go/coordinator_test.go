@@ -63,6 +63,24 @@ func expectLines(t *testing.T, printed string, lines ...string) {
 	}
 }
 
+func TestLinesWithNoRankAreTied(t *testing.T) {
+	r := records{
+		applicants: []placements.Applicant{{ID: ada, Ranking: ranking{{ID: cabinets}, {ID: bakery}}}},
+		workshops: []placements.Workshop{
+			{ID: bakery, Openings: 1, Ranking: inOrder(ada)},
+			{ID: cabinets, Openings: 1, Ranking: inOrder(ada)},
+		},
+	}
+	expectLines(t, r.runFirst(t),
+		"Dear Ada, you have a place at Rye Street Bakery.",
+		"Unfilled seats at Dovetail Cabinets: 1")
+
+	r.applicants[0].Ranking = ranking{{ID: cabinets, Rank: 1}, {ID: bakery, Rank: 2}}
+	expectLines(t, r.runFirst(t),
+		"Dear Ada, you have a place at Dovetail Cabinets.",
+		"Unfilled seats at Rye Street Bakery: 1")
+}
+
 func TestSignatureDoesNotFollowItsHolderElsewhere(t *testing.T) {
 	r := records{
 		applicants: []placements.Applicant{
@@ -122,6 +140,35 @@ func TestSignatureLasts(t *testing.T) {
 		"Dear Ada, thank you for telling us that you've withdrawn.",
 		"Unfilled seats at Rye Street Bakery: 1")
 	expectLines(t, r.runLater(t), "Unfilled seats at Rye Street Bakery: 1")
+}
+
+func TestSignatureCountsAgainWhenItsSeatComesBack(t *testing.T) {
+	r := records{
+		applicants: []placements.Applicant{{ID: ada, Ranking: inOrder(cabinets, bakery)}},
+		workshops: []placements.Workshop{
+			{ID: bakery, Openings: 1, Ranking: inOrder(ada)},
+			{ID: cabinets, Openings: 0, Ranking: inOrder(ada)},
+		},
+	}
+	expectLines(t, r.runFirst(t),
+		"Dear Ada, you have a place at Rye Street Bakery.",
+		"  Dovetail Cabinets: This workshop had no openings this time.")
+
+	r.signatures = []signature{{ada, bakery}}
+	r.workshops[0].Openings = 0
+	expectLines(t, r.runLater(t),
+		"[Ada: displaced, from Rye Street Bakery to no place]",
+		"Dear Ada, we're sorry that we couldn't place you.",
+		"  Rye Street Bakery: This workshop had no openings this time.")
+
+	r.workshops[0].Openings = 1
+	expectLines(t, r.runLater(t),
+		"[Ada: newly_placed, from no place to Rye Street Bakery]",
+		"Dear Ada, you have a place at Rye Street Bakery.",
+		"  Dovetail Cabinets: This workshop had no openings this time.")
+
+	r.workshops[1].Openings = 1
+	expectLines(t, r.runLater(t), "Unfilled seats at Dovetail Cabinets: 1")
 }
 
 // Where each applicant goes. Those who have no place are left out.
@@ -245,6 +292,28 @@ func TestDisplacedLateApplicantGetsOneLetter(t *testing.T) {
 		"  Rye Street Bakery: This workshop listed you, but its seats went to applicants it preferred.",
 		"Dear Cleo, we're sorry that we couldn't place you.",
 		"  Rye Street Bakery: This workshop listed you, but its seats went to applicants it preferred.")
+}
+
+func TestRefusalIsRepeatedOnlyWhileOnTheLateList(t *testing.T) {
+	r := records{
+		applicants: []placements.Applicant{{ID: ada, Ranking: inOrder(bakery)}},
+		workshops:  []placements.Workshop{{ID: bakery, Openings: 1, Ranking: inOrder(ada)}},
+	}
+	expectLines(t, r.runFirst(t), "Dear Ada, you have a place at Rye Street Bakery.")
+
+	r.late = []placements.Applicant{{ID: ben, Ranking: inOrder(bakery)}}
+	r.applicants = append(r.applicants, r.late...)
+	r.workshops[0].Ranking = inOrder(ben, ada)
+	for range 2 {
+		expectLines(t, r.runLater(t),
+			"Dear Ben, we're sorry that we couldn't place you.",
+			"  Rye Street Bakery: This workshop is full, and had already promised a seat to someone else.")
+	}
+
+	r.late = nil
+	if printed := r.runLater(t); printed != "" {
+		t.Fatalf("got %q, want no letters", printed)
+	}
 }
 
 // The list of late applicants is never cleared here, and may name anyone, even more than once.
