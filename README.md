@@ -1,9 +1,15 @@
 # Fair Apprentice Placements
 
-A library for a Go service that matches apprentices to workshops. Give it both sides' rankings, each
-workshop's openings and a seed. It runs deferred acceptance with applicants proposing, and returns
-the placements, the unfilled seats and why each higher choice fell through. It sees only ID numbers.
-After the letters go out, it can run [a later round](#a-later-round) that keeps promised places.
+This library matches apprentices to workshops, for a Go service. You give it both sides' rankings,
+each workshop's number of openings, and a seed, which is a random number for breaking ties. It returns
+the placements, the unfilled seats and why each higher choice fell through. It sees only ID numbers,
+so names, records and letters stay in your service. After the letters go out, it can run
+[a later round](#a-later-round) that keeps promised places.
+
+Its method is called *deferred acceptance*. Each applicant asks for their first choice. A workshop
+holds its seats for the best of those who have asked so far, and turns the others away. Whoever is
+turned away asks for their next choice, and no seat is final until nobody has anywhere left to ask.
+In the end, no applicant would rather be at a workshop that would gladly take them.
 
 ## Build it
 The library is written in Stet, and builds to a plain Go package, which needs Go 1.24 and no cgo.
@@ -15,9 +21,17 @@ go run . -seed 2027   # prints letters for five made-up applicants, and then a l
 go test .
 ```
 
-To use it in your service, add it to go.mod as [hosts/go/go.mod](hosts/go/go.mod) does.
+The program in hosts/go is *the small caller*, an example of what your service does around the
+library. Its main.go only holds made-up people, and its other two files are the ones to copy:
+- [promises.go](hosts/go/promises.go) makes each round's promises from the round before.
+- [letters.go](hosts/go/letters.go) works out who is owed a letter, and prints it.
 
 ## Call it
+To run a first round, call `Place`. To try this example, build the library as above, and make a new
+folder in hosts/. Copy [hosts/go/go.mod](hosts/go/go.mod) into it, save the example there as main.go,
+and run `go run .`. Your own service's go.mod needs the same `require` and `replace` lines, with its
+path to dist/go.
+
 ```go
 package main
 
@@ -55,12 +69,17 @@ func main() {
 	fmt.Printf("%+v\n", outcome.Vacancies)
 }
 ```
+
+It prints:
 ```
 1 goes to 10
 2 goes to 20
   missed 10 - You tied for a seat at this workshop, and the draw went to someone else.
 [{Workshop:20 Seats:1}]
 ```
+
+Only `Rank` orders a ranking. **Lines whose `Rank` is left out are all tied, whatever their order,**
+since Go gives each of them the rank 0.
 
 Placements and vacancies come in order of ID. `Place` returns a `Problem`, which names the IDs, if
 two applicants or two workshops share an ID, if openings are negative, or if a ranking names someone
@@ -86,8 +105,9 @@ of those the workshop ranked higher. So the service must keep other people's IDs
 
 ## A later round
 When people withdraw or apply late, or workshops change their openings, call `PlaceLater` with both
-sides as they now stand. One round's placements can be the next one's promises, as `promisesOf` shows
-in [hosts/go/main.go](hosts/go/main.go).
+sides as they now stand. A *promise* is a place that an applicant has been told is theirs. One round's
+placements can be the next one's promises, as `promisesOf` shows in
+[hosts/go/promises.go](hosts/go/promises.go).
 
 ```go
 promises := []placements.Promise{{Applicant: 1, Workshop: 10}, {Applicant: 2, Workshop: 20}}
@@ -95,6 +115,9 @@ withdrawn := []int{1}
 later, err := placements.PlaceLater(applicants, workshops, laterSeed, promises, withdrawn)
 // With the rankings above, 1 gave up 10, and 2 moved up from 20 to 10.
 ```
+
+**A workshop's openings include the seats that it has promised.** A workshop that has promised both of
+its two seats still has two openings. If you give it none, both of those people lose their places.
 
 Someone who has withdrawn stays among the applicants, and may still be named in rankings and
 promises. They get no entry among the placements. The library remembers nothing between calls, so
@@ -122,8 +145,8 @@ first of these kinds that's true:
 | `ChangeKindDisplaced` | lost the promised place in any other way |
 
 A late applicant who isn't placed has no change, so look among the placements for their first letter,
-as `printLaterOutcome` does in the small caller. Skip anyone who already has a letter from this round,
-such as a late applicant who had a promise and lost it.
+as `printLaterOutcome` does in [hosts/go/letters.go](hosts/go/letters.go). Skip anyone who already has a
+letter from this round, such as a late applicant who had a promise and lost it.
 
 `PlaceLater` refuses all that `Place` does, even in the ranking of someone who has withdrawn. It also
 refuses a promise with an unknown applicant or workshop, two promises for one applicant, and a
@@ -198,8 +221,9 @@ knows which IDs are lucky: with 2027, ID 86 wins every tie among IDs 1 to 300. A
 several seeds can pick who wins a tie.
 
 ## What's proved
-The claims are in [placements.stet](placements.stet), [rules.stet](rules.stet) and
-[proved.stet](proved.stet), and the arguments are in proofs/.
+Stet's compiler proves the statements below for every possible input, when you run `stet prove`. They're
+written as claims in [placements.stet](placements.stet) and [proved.stet](proved.stet), in terms that
+[rules.stet](rules.stet) and [rankings.stet](rankings.stet) define. The arguments are in proofs/.
 
 **In every round:**
 - The placements are *stable*: no applicant would rather be at a workshop that would gladly take
@@ -249,16 +273,18 @@ Go that's made from it.
   favored low IDs, a seed that was picked to favor someone, or a sentence that said the wrong thing.
 
 ## What's only tested
+These are checked on examples, and aren't proved. `stet test --scripts` runs all of the tests.
 - The tickets are the hashes described above, and over many seeds a low ID wins a tie no more often
   than a high one. That matters if the service hands out IDs in order of sign-up.
-- The wording of the five explanations, which name nobody and never mention signing, and of the
-  thirteen errors.
-- The generated Go, including calls from several goroutines. Go tests check a first round's
+- The five explanations and the thirteen errors have the right wording. The explanations name nobody,
+  and never mention signing.
+- The generated Go works, even when several goroutines call it. Go tests check a first round's
   placements and seats, and a later round's promises, again for up to 20,000 applicants. For up to
   3,000, they compare the whole outcome and the changes with a plain version that works out its own
   tickets.
-- The small caller. In 300 drawn springs of nine rounds, people are held just where they signed,
-  whoever is owed a letter gets just one, and everyone's last letter gives the place that they have.
+- The small caller makes the right promises and letters. In 300 random springs of nine rounds, people
+  are held just where they signed, whoever is owed a letter gets just one, and everyone's last letter
+  gives the place that they have.
 
 As a check on the claims themselves, the places are also compared with a search of every assignment
 on 3,000 small first rounds, as many later ones, and as many again in which some have signed.
