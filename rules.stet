@@ -424,7 +424,8 @@ pub spec fn has_turned_down(promises: [Promise], applicant: Int, workshop: Int) 
 // ---- 8. Promises and signers ----
 
 // Where a workshop has openings for all of its promises that still stand, each of those applicants
-// keeps their place or gets one that they rank strictly higher.
+// keeps their place or gets one that they rank strictly higher. Here the round leaves out those who
+// have withdrawn.
 pub spec fn keeps_promises(round: Listing, placements: [Placement]) -> Bool {
   every workshop in round.workshops {
     standing = round.promises.filter(promise => still_stands(promise, round.applicants, workshop))

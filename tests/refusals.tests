@@ -48,7 +48,7 @@ test "a round is refused if someone has signed at a workshop that they don't lis
   expect round.refusal() == "applicant 1 has signed at workshop 10, but doesn't list it"
 }
 
-test "a signer who doesn't list their workshop stops the round, even if nobody else wants the seat" {
+test "a signer who doesn't list their workshop stops the round, even with no rival there" {
   round = Round {
     applicants: [applicant_with(1, [[20]])],
     workshops: [10, 20].map(id => workshop_with(id, 1, [[1]])),
