@@ -16,11 +16,6 @@ pub fn competitors_among(
 
   gone = Set.of(withdrawn)
   var competitors = applicants.filter(applicant => not gone.has(applicant.id))
-  proof filter_same(
-    applicants,
-    applicant => not gone.has(applicant.id),
-    applicant => not withdrawn.has(applicant.id),
-  )
   drop_other_choices(edit competitors, promises)
   competitors
 }

@@ -212,7 +212,6 @@ pub proof fn later_order_is_ignored(
   rules.reordering_is_alike(round, reordered)
   rules.stays_valid_later(round, reordered, withdrawn, other_withdrawn)
   rules.the_rest_are_alike(round, reordered, withdrawn, other_withdrawn)
-  permutation_has_same_items(promises, other_promises)
   rules.signing_stays_alike(round.without(withdrawn), reordered.without(other_withdrawn))
   if place_later(applicants, workshops, seed, promises, withdrawn) returns one {
     rules.still_keeps_every_rule(

@@ -36,6 +36,8 @@ proof fn placements_line_up(listing: rules.Listing, placements: [Placement]) {
   ids = listing.applicants.map(applicant => applicant.id)
   placed = placements.map(placement => placement.applicant)
   pigeonhole(ids, id => id, placed)
+
+  // Two sorted lists of the same IDs are the same list.
   same_members_sorted(ids, placed, (a, b) => a < b)
 }
 

@@ -41,12 +41,6 @@ pub proof fn later_rules_follow(
   claim tells_unplaced_signers_why(given, outcome.placements)
 
   contest_can_be_decided(given, sorted, withdrawn)
-  prove is_permutation(remaining.applicants, sorted.without(withdrawn).applicants)
-  permutation_map(
-    remaining.applicants,
-    sorted.without(withdrawn).applicants,
-    applicant => after_signing(applicant, given.promises),
-  )
   keeps_every_rule_in_any_order(sorted.contest(withdrawn), contest, outcome, seed)
   stability_keeps_promises(contest, outcome.placements, seed)
   signing_keeps_promises(remaining, outcome.placements)
